@@ -13,3 +13,8 @@ pub fn list_of(file: [u8], block_size: BlockSize) -> BlockList {
     blocks: file.chunks(block_size).map(block => Checksums.of(block)),
   }
 }
+
+// Few letters, so that two files often have blocks in common.
+pub type Letter = a | b
+
+pub fn spell(letters: [Letter]) -> List<u8> { letters.map(letter => letter.name[0]) }

@@ -1,0 +1,22 @@
+// The file that the office already has. It's only ever read.
+import io
+
+// If there's no file yet, `file` is none and it reads as an empty one.
+pub type OldFile { file: io.File?, pub readonly length: Size }
+
+pub fn open(path: Path) -> OldFile fails io.Error {
+  stat = io.stat(path) else return OldFile { file: none, length: 0 }
+  if stat.kind is not :file { fail io.error(path, :not_file) }
+
+  file = io.open(path)
+  length = file.size()
+  OldFile { file, length }
+}
+
+// Fills `into` with the bytes at this offset.
+pub fn OldFile.read(self, at: Int, edit into: [u8]) fails io.Error {
+  require 0 <= at <= @length - into.size
+
+  file = @file else return
+  if file.read_at(at, edit into) < into.size { fail file.error(:changed) }
+}
