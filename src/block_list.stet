@@ -38,6 +38,19 @@ pub fn BlockList.size_of(self, block: Int) -> Size {
   @offset_of(block + 1) - @offset_of(block)
 }
 
+// A block's bytes with their SHA-256, so that checking it again costs nothing.
+pub type Block { pub readonly bytes: List<u8>, pub readonly sha256: Digest }
+  claim @sha256 == sha256.sha256_of(@bytes)
+
+pub fn Block.new(take bytes: List<u8>) -> Block { Block { sha256: sha256.sha256(bytes), bytes } }
+
+// Whether this edition has these bytes as its block with this index.
+pub fn BlockList.has_block(self, index: Int, block: Block) -> Bool {
+  require 0 <= index < @blocks.size
+
+  block.bytes.size == @size_of(index) and block.sha256 == @blocks[index].sha256
+}
+
 pub fn BlockList.encode(self) -> Text {
   var text = "{first_line}\nlength {@length}\nblock-size {@block_size}\n"
   text.add("sha256 {codec.hex(@sha256)}\n")

@@ -3,18 +3,20 @@
 pub type Source = old_file(offset: Size) | server
 
 // The blocks from `first` up to `end`, which isn't included.
-pub data Piece { first: Size, end: Size, source: Source }
+pub data Piece { first: Size, end: Size, source: Source } where first < end
+
+pub type Plan { pub readonly pieces: List<Piece>, pub readonly block_count: Size }
+  // Every block is in exactly one piece, and the pieces are in the file's order.
+  claim every block in 0..@block_count {
+    @pieces.count(piece => piece.first <= block < piece.end) == 1
+  }
+  claim runs_up_to(@pieces, @block_count)
 
 // `places` says where the old file holds each block, if it does. Two missing ranges are joined if
 // there are at most `max_gap` blocks between them.
-pub fn make(places: [Size?], max_gap: Size) -> List<Piece> {
-  // Every block is in exactly one piece, and the pieces are in the file's order.
-  claim every block in 0..places.size {
-    result.count(piece => piece.first <= block < piece.end) == 1
-  }
-
-  claim runs_up_to(result, places.size)
-  claim every piece in result { is_right(piece, places, max_gap) }
+pub fn make(places: [Size?], max_gap: Size) -> Plan {
+  claim result.block_count == places.size
+  claim every piece in result.pieces { is_right(piece, places, max_gap) }
 
   var pieces = List<Piece>(), first: Size = 0
   while first < places.size {
@@ -34,7 +36,7 @@ pub fn make(places: [Size?], max_gap: Size) -> List<Piece> {
     first = piece.end
   }
 
-  pieces
+  Plan { pieces, block_count: places.size }
 }
 
 fn download_end(places: [Size?], first: Size, max_gap: Size) -> Size {
@@ -59,6 +61,7 @@ spec fn runs_up_to(pieces: [Piece], end: Int) -> Bool {
   if pieces.is_empty() { return end == 0 }
   pieces[0].first == 0
     and pieces[pieces.size - 1].end == end
+    and (every piece in pieces { piece.end <= end })
     and every at in 1..pieces.size { pieces[at].first == pieces[at - 1].end }
 }
 

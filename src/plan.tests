@@ -2,7 +2,7 @@
 // r for each reused block, and a d for each downloaded one, with a space between pieces.
 fn sketch(held: Str, max_gap: Size) -> Text {
   places: List<Size?> = held.bytes.map(block => if block == 'r' { some(Size(7)) } else { none })
-  make(places, max_gap)
+  make(places, max_gap).pieces
     .map(piece => (if piece.source is :server { "d" } else { "r" }).repeat(piece.end - piece.first))
     .join(" ")
 }
