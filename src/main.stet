@@ -1,24 +1,90 @@
 // The command line, and the message and exit code for each way that a run can fail.
 import cli
+import client
 import io
+import settings
+import system { unquoted_line }
+import web { Http }
 import ./block_list { BlockSize }
+import ./download
 import ./index
+import ./new_file
+import ./update
 
 // Updates a large file by downloading only the blocks that changed.
 data Options { command: Command }
 
 type Command =
-  | index(file: cli.File, list: cli.File, IndexOptions)  // write FILE's block checksums to LIST
+  | update(url: cli.Setting, file: cli.File, UpdateOptions)  // bring FILE up to date with URL
+  | index(file: cli.File, list: cli.File, IndexOptions)      // write FILE's block checksums to LIST
+
+data UpdateOptions {
+  list: cli.Setting?,       // where the block list is (default: URL with .blocks added)
+  join_gap: Size = 65_536,  // join missing ranges that are at most this far apart
+}
 
 data IndexOptions {
   block_size: BlockSize?,  // bytes in a block (default: about the square root of FILE's length)
 }
 
 Options is cli.Cli { command as "COMMAND" }
+UpdateOptions is cli.Cli { list as "--list URL", join_gap as "--join-gap BYTES" }
 IndexOptions is cli.Cli { block_size as "--block-size BYTES" }
 
+const not_available: u8 = 1
 const wrong_usage: u8 = 2
 const file_failed: u8 = 3
+
+fn parse_url(setting: cli.Setting, name: Literal) -> Url fails cli.Error {
+  settings.parse_url(setting.setting())
+    else fail cli.invalid("blockfetch", "{name} has to be an http or https address")
+}
+
+fn default_list_url(server: Url) -> Url fails cli.Error {
+  needs_list = cli.invalid("blockfetch", "this URL can't have .blocks added, so it needs --list")
+  parts = Url.raw_parts(server) else fail needs_list
+  if parts.path.is_empty() or parts.query is not none { fail needs_list }
+
+  Url.inside("{server.origin()}/", server[..] + ".blocks") else fail needs_list
+}
+
+fn make_job(url: cli.Setting, file: Path, options: UpdateOptions) -> update.Job fails cli.Error {
+  server = parse_url(url, "URL")
+  list = if options.list is some(given) {
+    parse_url(given, "--list")
+  } else {
+    default_list_url(server)
+  }
+
+  update.Job { file, list, server, join_gap: options.join_gap }
+}
+
+fn run_update(job: update.Job) -> u8 {
+  // The pool is quiet because each failed request is reported in this program's own words.
+  with Http = client.new_pool(quiet: true) {
+    totals = update.run(job) catch e {
+      return match e {
+        update.NoList(no_list) => io.report(
+          not_available,
+          "blockfetch: can't get the block list from {job.list}: {unquoted_line(no_list.fault.reason)}",
+        )
+        download.Unavailable(block) => io.report(
+          not_available,
+          "blockfetch: can't get the block at byte {block.offset}: {unquoted_line(block.fault.reason)}",
+        )
+        new_file.Mismatch(:wrong_file) =>
+          io.report(not_available, "blockfetch: the list's blocks don't match its own checksum")
+        // A downloaded block has been checked already, so this one was reused.
+        new_file.Mismatch(:wrong_block(_)) =>
+          io.report(file_failed, "blockfetch: the old file changed during the update")
+        io.Error(reason) => io.report(file_failed, "blockfetch: {reason}")
+      }
+    }
+
+    Console.print("reused {totals.reused} bytes, downloaded {totals.downloaded} bytes")
+    0
+  }
+}
 
 fn run_index(file: Path, list: Path, options: IndexOptions) -> u8 {
   {
@@ -41,6 +107,8 @@ fn run_index(file: Path, list: Path, options: IndexOptions) -> u8 {
 fn main() -> u8 {
   options = cli.read<Options>("blockfetch") catch e { return cli.report(e) }
   match options.command {
+    :update(url, file, chosen) =>
+      run_update(make_job(url, file.path(), chosen) catch e { return cli.report(e) })
     :index(file, list, chosen) => run_index(file.path(), list.path(), chosen)
   }
 }

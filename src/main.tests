@@ -1,8 +1,13 @@
 // These tests run the real main on a simulated machine.
-import server/scenarios { CommandResult, check_all_or_nothing, read_file, run_command, write_file }
-import ./samples { SmallBlockSize, list_of }
+import server/scenarios {
+  CommandResult, Peers, check_all_or_nothing, peer_address, read_file, read_file_bytes, run_command,
+  write_file,
+}
+import ./fake_servers { Manner, Servers }
+import ./samples { Letter, SmallBlockSize, list_of, spell }
 
 with scenarios
+with Peers = Servers {}
 
 fn with_tool(scene: fn()) { scenarios.run(main, autostart: false, scene) }
 
@@ -46,5 +51,168 @@ test "whatever fails, the list is the old one or the new one" {
     write_file("file", "abcde")
     write_file("list", list_of("old", 2).encode())
     check_all_or_nothing("index file list --block-size 2")
+  })
+}
+
+// ## update
+
+// In blocks of four, today's file has three that are new, and five that have moved.
+const yesterday = "aaaabbbbccccddddee"
+const today = "1111aaaa2222bbbbcccc3333ddddee"
+
+fn publish(file: [u8], block_size: BlockSize = 4) {
+  Peers.list = list_of(file, block_size).encode()
+  Peers.files["publisher"] = copy file
+}
+
+// Runs a scene in which the office has yesterday's file, and today's has been published.
+fn with_office(scene: fn()) {
+  with_tool(() => {
+    write_file("file", yesterday)
+    publish(today)
+    scene()
+  })
+}
+
+fn update_command(options: Str) -> Text { "update {peer_address("publisher")}/file file {options}" }
+
+fn update_with(options: Str) -> CommandResult { run_command(update_command(options)) }
+
+fn report(reused: Int, downloaded: Int) -> Text {
+  "reused {reused} bytes, downloaded {downloaded} bytes\n"
+}
+
+fn expect_refusal(outcome: CommandResult, exit_code: Int, reason: Str) {
+  expect outcome.exit_code == exit_code and outcome.stdout == ""
+  expect outcome.stderr.contains(reason)
+  expect read_file("file") == yesterday
+}
+
+test "only the missing ranges are downloaded" {
+  with_office(() => {
+    expect update_with("--join-gap 3") == CommandResult { stdout: report(18, 12) }
+    expect Peers.requests == ["publisher 0-3", "publisher 8-11", "publisher 20-23"]
+    expect read_file("file") == today
+  })
+}
+
+test "nearby ranges are joined, and the gap counts as downloaded" {
+  with_office(() => {
+    expect update_with("--join-gap 4") == CommandResult { stdout: report(14, 16) }
+    expect Peers.requests == ["publisher 0-11", "publisher 20-23"]
+    expect read_file("file") == today
+  })
+}
+
+test "a file that's up to date needs no download" {
+  with_office(() => {
+    write_file("file", today)
+    expect update_with("") == CommandResult { stdout: report(30, 0) }
+    expect Peers.requests == []
+    expect read_file("file") == today
+  })
+}
+
+test "the first update downloads the whole file, even an empty one" {
+  with_tool(() => {
+    file = each(today, "")
+    publish(file)
+    expect update_with("") == CommandResult { stdout: report(0, file.size) }
+    expect read_file("file") == file
+  })
+}
+
+test "an update matches a simple model" (
+  old_letters: List<Letter>,
+  new_letters: List<Letter>,
+  block_size: SmallBlockSize,
+  join_gap: SmallBlockSize,
+) {
+  // Whole blocks only, since the search doesn't promise to find a short one.
+  old_bytes = spell(old_letters)
+  new_bytes = spell(new_letters[..new_letters.size - new_letters.size % block_size])
+
+  var ranges = List<(Int, Int)>()
+  for at in 0..new_bytes.size by block_size {
+    if old_bytes.contains(new_bytes[at..at + block_size]) { continue }
+    if ranges.last() is some((_, end)) and at - end <= join_gap {
+      ranges[ranges.size - 1].1 = at + block_size
+    } else {
+      ranges.push((at, at + block_size))
+    }
+  }
+
+  downloaded = ranges.sum(((start, end)) => end - start)
+  with_tool(() => {
+    write_file("file", old_bytes)
+    publish(new_bytes, block_size)
+    expect update_with("--join-gap {join_gap}")
+      == CommandResult { stdout: report(new_bytes.size - downloaded, downloaded) }
+    expect Peers.requests == ranges.map(((start, end)) => "publisher {start}-{end - 1}")
+    expect read_file_bytes("file") == new_bytes
+  })
+}
+
+test "a bad list leaves the old file" {
+  with_office(() => {
+    expect_refusal(update_with("--list {peer_address("publisher")}/gone"), 1, "status 404")
+    Peers.list = "<html>"
+    expect_refusal(update_with(""), 1, "it doesn't begin with 'blockfetch 1'")
+    Peers.list = block_list.BlockList { ..list_of(today, 4), sha256: [0; 32] }.encode()
+    expect_refusal(update_with(""), 1, "the list's blocks don't match its own checksum")
+  })
+}
+
+test "a range of another edition leaves the old file" {
+  with_office(() => {
+    Peers.files["publisher"] = copy today.replace("3333", "4444").bytes
+    expect_refusal(update_with(""), 1, "damaged or from another edition")
+    Peers.files["publisher"] = concat([today, "more"])
+    expect_refusal(update_with(""), 1, "it has another edition, of 34 bytes")
+  })
+}
+
+test "a response that isn't the range leaves the old file" {
+  with_office(() => {
+    (manner, reason) = each(
+      (Manner.ignores_ranges, "it doesn't serve byte ranges"),
+      (Manner.wrong_range, "it sent the wrong range"),
+      (Manner.no_content_range, "its Content-Range is missing or invalid"),
+    )
+    Peers.manners["publisher"] = manner
+    expect_refusal(update_with("--join-gap 0"), 1, reason)
+  })
+}
+
+test "the whole file will do for a range at its start" {
+  with_office(() => {
+    Peers.manners["publisher"] = :ignores_ranges
+    expect update_with("") == CommandResult { stdout: report(6, 24) }
+    expect read_file("file") == today
+  })
+}
+
+test "a redirect is followed only to a server that the command names" {
+  with_office(() => {
+    (publisher, stranger) = (peer_address("publisher"), peer_address("stranger"))
+    Peers.files["stranger"] = copy today.bytes
+    rest = "file --list {publisher}/file.blocks"
+    expect_refusal(
+      run_command("update {publisher}/moved?to={stranger}/file {rest}"),
+      1,
+      "redirects",
+    )
+    expect run_command("update {publisher}/moved?to=/file {rest}").exit_code == 0
+    expect Peers.requests == ["publisher 0-23"]
+  })
+}
+
+test "update refuses a wrong command line" {
+  with_office(() => {
+    expect_refusal(run_command("update ftp://host/file file"), 2, "URL has to be an http")
+    expect_refusal(run_command("update http://host/file?a=b file"), 2, "needs --list")
+    expect_refusal(update_with("--list nowhere"), 2, "--list has to be an http")
+    expect_refusal(update_with("--join-gap -1"), 2, "--join-gap")
+    expect_refusal(run_command("update {peer_address("publisher")}/file ."), 3, "folder")
   })
 }

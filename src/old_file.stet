@@ -6,6 +6,7 @@ pub type OldFile { file: io.File?, pub readonly length: Size }
 
 pub fn open(path: Path) -> OldFile fails io.Error {
   stat = io.stat(path) else return OldFile { file: none, length: 0 }
+  if stat.kind is :folder { fail io.error(path, :is_folder) }
   if stat.kind is not :file { fail io.error(path, :not_file) }
 
   file = io.open(path)

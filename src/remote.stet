@@ -1,0 +1,122 @@
+// One HTTP request at a time: for the block list, or for a range of the file.
+import system
+import web
+import ./block_list { BlockList }
+
+// How long a server may stay silent.
+const timeout = 30s
+
+// Why a request didn't give what it should have.
+pub data Fault { reason: Text }
+
+// Every request goes to one of these origins, even after a redirect.
+pub type Client { origins: List<Url> }
+
+pub fn Client.new(addresses: [Url]) -> Client {
+  Client { origins: addresses.map(address => address.origin()) }
+}
+
+fn Client.send(self, address: Url, request: web.Request) -> web.SendResult {
+  redirecting = web.Request { ..request, max_redirects: 5 }
+  web.with_retries(redirecting, web.Retry { max_attempts: 3, first_delay: 1s }, () => {
+    web.send_listed(@origins, web.full_url(address), redirecting) catch e { :invalid("{e}") }
+  })
+}
+
+fn Client.open(self, address: Url, request: web.Request) -> web.Call fails Fault {
+  web.open(request, send: it => @send(address, it)) catch e { fail fault_of(e) }
+}
+
+fn fault_of(outcome: web.SendResult) -> Fault {
+  :response(response) = outcome else return Fault { reason: outcome.describe() }
+  if response.not_redirected is some(why) { return Fault { reason: why.text } }
+  Fault { reason: "it answered with status {response.status}" }
+}
+
+pub fn Client.fetch_list(self, address: Url) -> BlockList fails Fault {
+  request = web.Request {
+    headers: [("cache-control", "no-cache")],
+    timeout,
+    max_body: block_list.max_text_size,
+    decompress: true,
+    allow_close_delimited: true,  // A list that's cut short doesn't decode.
+  }
+
+  var call = @open(address, request), text = List<u8>(), piece = List<u8>()
+  while (call.next(edit piece) catch e { fail fault_of(e) }) { text.extend(piece) }
+  block_list.decode(text) catch e { fail Fault { reason: "{e}" } }
+}
+
+// A range of the file as it arrives. The first `used` bytes of `arrived` have been read.
+pub type Range { call: web.Call, arrived: List<u8> = [], used: Size = 0 }
+
+// Asks for the bytes from `start` up to `end` of a file that should have `length` bytes.
+pub fn Client.open_range(self, address: Url, start: Size, end: Size, length: Size) -> Range
+    fails Fault {
+  require start < end <= length
+
+  bytes = "bytes={start}-{end - 1}"
+  request = web.Request { headers: [("range", bytes)], timeout, max_body: system.no_limit }
+  call = @open(address, request)
+  check_headers(call.response, start, length)
+  Range { call }
+}
+
+// The checksums decide whether a block is good. This only refuses a response early, and says why.
+fn check_headers(response: web.Response, start: Size, length: Size) fails Fault {
+  (sent_start, sent_length) = if response.status == 206 {
+    parse_content_range(response.header("content-range") else "")
+      else fail Fault { reason: "its Content-Range is missing or invalid" }
+  } else {
+    // This is the whole file, which will do for a range at its start.
+    if start > 0 { fail Fault { reason: "it doesn't serve byte ranges" } }
+    (0, response.content_length())
+  }
+
+  if sent_length is some(other) and other != length {
+    fail Fault { reason: "it has another edition, of {other} bytes" }
+  }
+
+  if sent_start != start { fail Fault { reason: "it sent the wrong range" } }
+}
+
+// Returns the range's start, and the file's length if the server knows it.
+fn parse_content_range(header: Str) -> (Int, Int?)? {
+  (unit, rest) = header.cut(' ')
+  if not unit.equals_no_case_ascii("bytes") { return none }
+  (span, length) = (try rest).cut('/')
+  start = try span.cut('-').0.parse_digits(10)
+  if length == "*" { return (start, none) }
+  (start, try (try length).parse_digits(10))
+}
+
+expect parse_content_range("bytes 4-7/10") == (4, 10)
+expect parse_content_range("Bytes 4-7/*") == (4, none)
+expect parse_content_range("bytes */10") is none
+expect parse_content_range("bytes 4-7") is none
+expect parse_content_range("lines 4-7/10") is none
+
+pub fn Range.read(edit self, size: Size) -> List<u8> fails Fault {
+  var bytes = List<u8>()
+  bytes.reserve(size)
+  while bytes.size < size {
+    if @used == @arrived.size {
+      @used = 0
+      has_more = @call.next(edit @arrived) catch e { fail fault_of(e) }
+      if not has_more { fail Fault { reason: "its response ended early" } }
+    }
+
+    count = min(size - bytes.size, @arrived.size - @used)
+    bytes.extend(@arrived[@used..@used + count])
+    @used += count
+  }
+
+  bytes
+}
+
+// Reads the response's end, so that the next request can use the same connection. Everything that
+// was asked for has come, so a failure here costs only that connection.
+pub fn Range.finish(take self) {
+  var Range { call, arrived, .. } = take self
+  _ = call.next(edit arrived, idle_timeout: 100ms) catch _ {}
+}

@@ -1,0 +1,43 @@
+// One update, from fetching the list to replacing the file.
+import ./block_list { Block }
+import ./download { Download }
+import ./new_file { Totals }
+import ./old_file
+import ./plan
+import ./remote
+import ./search
+
+pub data Job {
+  file: Path,
+  list: Url,
+  server: Url,
+  join_gap: Size,  // the most bytes between two missing ranges that one request covers
+}
+
+pub data NoList { fault: remote.Fault }
+
+pub fn run(job: Job) -> Totals {
+  claim never uses files except [files.read, new_file.save]
+
+  old_copy = old_file.open(job.file)
+  client = remote.Client.new([job.list, job.server])
+  list = client.fetch_list(job.list) catch fault { fail NoList { fault } }
+  places = search.find_blocks(list, old_copy)
+
+  var missing = Download.new(client, list, job.server)
+  new_file.save(
+    job.file,
+    list,
+    plan.make(places, job.join_gap / list.block_size),
+    (piece, index) => {
+      match piece.source {
+        :server => missing.block(index, piece.end)
+        :old_file(offset) => {
+          var bytes = List.filled(list.size_of(index), u8(0))
+          old_copy.read(offset, edit bytes)
+          Block.new(bytes)
+        }
+      }
+    },
+  )
+}
