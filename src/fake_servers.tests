@@ -1,8 +1,8 @@
-// The publisher's web server, for the tests that run the whole command.
+// The publisher's web server and its mirrors, for the tests that run the whole command.
 import server/scenarios { FakeResponse, PeerRequest, Peers }
 
 // A way to answer a range request.
-pub type Manner = honest | ignores_ranges | wrong_range | no_content_range
+pub type Manner = honest | ignores_ranges | wrong_range | no_content_range | ends_early
 
 // `requests` has a line such as "publisher 4-7" for each range that was asked for.
 pub shared data Servers {
@@ -40,6 +40,10 @@ fn send_range(file: [u8], span: Str, manner: Manner) -> FakeResponse {
     :honest => partial(file, first, end)
     :ignores_ranges => FakeResponse { binary_body: copy file }
     :wrong_range => partial(file, 0, end - first)
+    :ends_early => FakeResponse {
+      ..partial(file, first, end),
+      binary_body: copy file[first..min(first + 6, end)],
+    }
     :no_content_range => FakeResponse { ..partial(file, first, end), headers: [] }
   }
 }

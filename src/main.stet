@@ -19,8 +19,9 @@ type Command =
   | index(file: cli.File, list: cli.File, IndexOptions)      // write FILE's block checksums to LIST
 
 data UpdateOptions {
-  list: cli.Setting?,       // where the block list is (default: URL with .blocks added)
-  join_gap: Size = 65_536,  // join missing ranges that are at most this far apart
+  mirrors: List<cli.Setting>,  // another address of the file, to try when a piece is bad
+  list: cli.Setting?,          // where the block list is (default: URL with .blocks added)
+  join_gap: Size = 65_536,     // join missing ranges that are at most this far apart
 }
 
 data IndexOptions {
@@ -28,7 +29,11 @@ data IndexOptions {
 }
 
 Options is cli.Cli { command as "COMMAND" }
-UpdateOptions is cli.Cli { list as "--list URL", join_gap as "--join-gap BYTES" }
+
+UpdateOptions is cli.Cli {
+  mirrors as "--mirror URL", list as "--list URL", join_gap as "--join-gap BYTES"
+}
+
 IndexOptions is cli.Cli { block_size as "--block-size BYTES" }
 
 const not_available: u8 = 1
@@ -56,7 +61,9 @@ fn make_job(url: cli.Setting, file: Path, options: UpdateOptions) -> update.Job 
     default_list_url(server)
   }
 
-  update.Job { file, list, server, join_gap: options.join_gap }
+  var servers: List<Url> = [server]
+  for mirror in options.mirrors { servers.push(parse_url(mirror, "--mirror")) }
+  update.Job { file, list, servers, join_gap: options.join_gap }
 }
 
 fn run_update(job: update.Job) -> u8 {
@@ -68,10 +75,8 @@ fn run_update(job: update.Job) -> u8 {
           not_available,
           "blockfetch: can't get the block list from {job.list}: {unquoted_line(no_list.fault.reason)}",
         )
-        download.Unavailable(block) => io.report(
-          not_available,
-          "blockfetch: can't get the block at byte {block.offset}: {unquoted_line(block.fault.reason)}",
-        )
+        download.Unavailable(block) =>
+          io.report(not_available, "blockfetch: no server has a good block at byte {block.offset}")
         new_file.Mismatch(:wrong_file) =>
           io.report(not_available, "blockfetch: the list's blocks don't match its own checksum")
         // A downloaded block has been checked already, so this one was reused.

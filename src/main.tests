@@ -1,7 +1,7 @@
 // These tests run the real main on a simulated machine.
 import server/scenarios {
   CommandResult, Peers, check_all_or_nothing, peer_address, read_file, read_file_bytes, run_command,
-  write_file,
+  set_peer, write_file,
 }
 import ./fake_servers { Manner, Servers }
 import ./samples { Letter, SmallBlockSize, list_of, spell }
@@ -212,7 +212,91 @@ test "update refuses a wrong command line" {
     expect_refusal(run_command("update ftp://host/file file"), 2, "URL has to be an http")
     expect_refusal(run_command("update http://host/file?a=b file"), 2, "needs --list")
     expect_refusal(update_with("--list nowhere"), 2, "--list has to be an http")
+    expect_refusal(update_with("--mirror nowhere"), 2, "--mirror has to be an http")
     expect_refusal(update_with("--join-gap -1"), 2, "--join-gap")
     expect_refusal(run_command("update {peer_address("publisher")}/file ."), 3, "folder")
+  })
+}
+
+// ## Mirrors
+
+fn mirror(name: Str, file: [u8]) -> Text {
+  Peers.files[name] = copy file
+  "--mirror {peer_address(name)}/file"
+}
+
+test "a mirror isn't asked while the publisher is good" {
+  with_office(() => {
+    expect update_with(mirror("mirror", today)) == CommandResult { stdout: report(6, 24) }
+    expect Peers.requests == ["publisher 0-23"]
+  })
+}
+
+test "a mirror takes over at the bad block" {
+  with_office(() => {
+    Peers.files["publisher"] = copy today.replace("2222", "2?22").bytes
+    expect update_with(mirror("mirror", today)) == CommandResult {
+      stdout: report(6, 24),
+      stderr: "blockfetch: {peer_address("publisher")}/..., at byte 8: "
+        + "it sent a block that's damaged or from another edition\n",
+    }
+
+    expect Peers.requests == ["publisher 0-23", "mirror 8-23"]
+    expect read_file("file") == today
+  })
+}
+
+test "mirrors that are down, silent or stale are passed over" {
+  with_office(() => {
+    Peers.manners["publisher"] = :no_content_range
+    mirrors = [mirror("bad", today), mirror("stale", yesterday), mirror("good", today)]
+    set_peer("bad", each(:down, :stall, :drop, :status(503)))
+    expect update_with(mirrors.join(" ") + " --join-gap 4").stdout == report(14, 16)
+    expect Peers.requests == ["publisher 0-11", "stale 0-11", "good 0-11", "good 20-23"]
+    expect read_file("file") == today
+  })
+}
+
+test "a response that ends early is resumed at the block that it cut" {
+  with_office(() => {
+    Peers.manners["publisher"] = :ends_early
+    expect update_with("").stdout == report(6, 24)
+    expect Peers.requests == [0, 4, 8, 12, 16, 20].map(start => "publisher {start}-23")
+    expect read_file("file") == today
+  })
+}
+
+test "each server gets three tries at a block" {
+  with_office(() => {
+    Peers.files["publisher"] = copy yesterday.bytes
+    expect_refusal(
+      update_with(mirror("mirror", yesterday)),
+      1,
+      "no server has a good block at byte 0",
+    )
+    expect Peers.requests.map(line => line.cut(' ').0).join(" ")
+      == "publisher mirror publisher mirror publisher mirror"
+  })
+}
+
+// Which of the two servers has another edition's bytes in a block.
+type Damage = nowhere | at_publisher | at_mirror | at_both
+
+test "an update succeeds just when each block is good somewhere" (damage: [Damage; 6]) {
+  var published = copy today.bytes, mirrored = copy today.bytes
+  for block, place in damage {
+    if place is :at_publisher | :at_both { published[4 * block] = '?' }
+    if place is :at_mirror | :at_both { mirrored[4 * block + 3] = '!' }
+  }
+
+  with_office(() => {
+    write_file("file", "ddddee")
+    Peers.files["publisher"] = published
+    outcome = update_with(mirror("mirror", mirrored))
+    if damage.has(:at_both) {
+      expect outcome.exit_code == 1 and read_file("file") == "ddddee"
+    } else {
+      expect outcome.stdout == report(6, 24) and read_file("file") == today
+    }
   })
 }

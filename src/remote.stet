@@ -1,10 +1,15 @@
 // One HTTP request at a time: for the block list, or for a range of the file.
+import backoff
 import system
 import web
 import ./block_list { BlockList }
 
 // How long a server may stay silent.
 const timeout = 30s
+
+// How often one server is asked for the list, or for one block. Within each try, a request that
+// gets no answer or a passing error is sent again after a wait.
+pub const max_tries = 3
 
 // Why a request didn't give what it should have.
 pub data Fault { reason: Text }
@@ -18,7 +23,8 @@ pub fn Client.new(addresses: [Url]) -> Client {
 
 fn Client.send(self, address: Url, request: web.Request) -> web.SendResult {
   redirecting = web.Request { ..request, max_redirects: 5 }
-  web.with_retries(redirecting, web.Retry { max_attempts: 3, first_delay: 1s }, () => {
+  retry = web.Retry { max_attempts: 3, first_delay: 1s, statuses: [429, 500, 502, 503, 504] }
+  web.with_retries(redirecting, retry, () => {
     web.send_listed(@origins, web.full_url(address), redirecting) catch e { :invalid("{e}") }
   })
 }
@@ -34,6 +40,10 @@ fn fault_of(outcome: web.SendResult) -> Fault {
 }
 
 pub fn Client.fetch_list(self, address: Url) -> BlockList fails Fault {
+  backoff.retry_any_failure(() => @try_list(address), max_attempts: max_tries)
+}
+
+fn Client.try_list(self, address: Url) -> BlockList fails Fault {
   request = web.Request {
     headers: [("cache-control", "no-cache")],
     timeout,

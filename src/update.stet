@@ -10,8 +10,8 @@ import ./search
 pub data Job {
   file: Path,
   list: Url,
-  server: Url,
-  join_gap: Size,  // the most bytes between two missing ranges that one request covers
+  servers: download.Servers,  // the publisher, and then the mirrors
+  join_gap: Size,             // the most bytes between two missing ranges that one request covers
 }
 
 pub data NoList { fault: remote.Fault }
@@ -20,11 +20,11 @@ pub fn run(job: Job) -> Totals {
   claim never uses files except [files.read, new_file.save]
 
   old_copy = old_file.open(job.file)
-  client = remote.Client.new([job.list, job.server])
+  client = remote.Client.new(job.servers + [job.list])
   list = client.fetch_list(job.list) catch fault { fail NoList { fault } }
   places = search.find_blocks(list, old_copy)
 
-  var missing = Download.new(client, list, job.server)
+  var missing = Download.new(client, list, job.servers)
   new_file.save(
     job.file,
     list,
