@@ -1,6 +1,7 @@
 // Gets the missing blocks, checks each one against the list, and turns to the next server when one
 // is bad.
 import system { unquoted_line }
+import tasks
 import ./block_list { Block, BlockList }
 import ./remote { Fault }
 
@@ -31,6 +32,7 @@ pub fn Download.block(edit self, index: Size, end: Size) -> Block fails Unavaila
   offset = @list.offset_of(index)
   for _ in 0..remote.max_tries * @servers.size {
     return @try_block(index, end) catch fault {
+      if tasks.is_canceled() { break }
       Log.line("blockfetch: {@servers[@current]}, at byte {offset}: {unquoted_line(fault.reason)}")
       @current = (@current + 1) % @servers.size
       continue

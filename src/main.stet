@@ -3,7 +3,9 @@ import cli
 import client
 import io
 import settings
+import sockets
 import system { unquoted_line }
+import tasks
 import web { Http }
 import ./block_list { BlockSize }
 import ./download
@@ -70,6 +72,7 @@ fn run_update(job: update.Job) -> u8 {
   // The pool is quiet because each failed request is reported in this program's own words.
   with Http = client.new_pool(quiet: true) {
     totals = update.run(job) catch e {
+      if tasks.is_canceled() { return io.report(not_available, "blockfetch: interrupted") }
       return match e {
         update.NoList(no_list) => io.report(
           not_available,
@@ -109,11 +112,18 @@ fn run_index(file: Path, list: Path, options: IndexOptions) -> u8 {
   0
 }
 
-fn main() -> u8 {
+fn run() -> u8 {
   options = cli.read<Options>("blockfetch") catch e { return cli.report(e) }
   match options.command {
     :update(url, file, chosen) =>
       run_update(make_job(url, file.path(), chosen) catch e { return cli.report(e) })
     :index(file, list, chosen) => run_index(file.path(), list.path(), chosen)
   }
+}
+
+// A signal cancels the work, so that a half-written copy of a huge file isn't left on the disk.
+fn main() -> u8 {
+  (exit_code, received) = sockets.until_signal([:int, :term, :hup], 5s, run)
+  if received is some(signal) { Signals.exit_with_signal(signal) }
+  exit_code
 }

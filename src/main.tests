@@ -1,7 +1,7 @@
 // These tests run the real main on a simulated machine.
 import server/scenarios {
   CommandResult, Peers, check_all_or_nothing, peer_address, read_file, read_file_bytes, run_command,
-  set_peer, write_file,
+  set_peer, write_file, check_concurrent, start_command, wait, main_host, set_disk_fault,
 }
 import ./fake_servers { Manner, Servers }
 import ./samples { Letter, SmallBlockSize, list_of, spell }
@@ -298,5 +298,53 @@ test "an update succeeds just when each block is good somewhere" (damage: [Damag
     } else {
       expect outcome.stdout == report(6, 24) and read_file("file") == today
     }
+  })
+}
+
+// ## Failures
+
+test "whatever fails, the file is yesterday's or today's" {
+  with_office(() => check_all_or_nothing(update_command("--join-gap 0 {mirror("mirror", today)}")))
+}
+
+test "a flaky network never gives a wrong file or a wrong report" {
+  with_office(() => {
+    command = update_command("--join-gap 0 {mirror("mirror", today)}")
+    set_peer("publisher", :flaky(40))
+    set_peer("mirror", :flaky(40), optional: true)  // Some runs never need the mirror.
+    outcome = simulate(only: [], () => run_command(command))
+    if outcome.exit_code == 0 {
+      expect outcome.stdout == report(18, 12) and read_file("file") == today
+    } else {
+      expect_refusal(outcome, 1, "blockfetch: ")
+    }
+  })
+}
+
+test "two updates at once act as if one ran after the other" {
+  with_office(() => check_concurrent(update_command(""), update_command("--join-gap 0")))
+}
+
+test "an edition that's published during an update isn't mixed in" {
+  with_office(() => {
+    tomorrow = today.replace("1111", "5555").replace("3333", "6666")
+    command = update_command("--join-gap 4")
+    set_peer("publisher", :slow(2s))
+    process = start_command(command)
+    wait(5s)
+    expect Peers.requests == ["publisher 0-11"]
+    publish(tomorrow)
+    expect process.wait_for_exit(1m) == 1
+    expect read_file("file") == yesterday
+
+    expect update_with("").exit_code == 0
+    expect read_file("file") == tomorrow
+  })
+}
+
+test "a full disk leaves the old file" {
+  with_office(() => {
+    set_disk_fault(:full)
+    expect_refusal(update_with(""), 3, "\"file\"")
   })
 }
