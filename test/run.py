@@ -49,10 +49,14 @@ class Server(http.server.BaseHTTPRequestHandler):
         pass
 
 
-server = http.server.ThreadingHTTPServer(("127.0.0.1", int(os.environ["PORT"])), Server)
-server.handle_error = lambda *_: None  # Some of the tests stop the program in mid-response.
-threading.Thread(target=server.serve_forever, daemon=True).start()
-URL = f"http://127.0.0.1:{server.server_port}"
+def serve(port):
+    server = http.server.ThreadingHTTPServer(("127.0.0.1", port), Server)
+    server.handle_error = lambda *_: None  # Some of the tests stop the program in mid-response.
+    threading.Thread(target=server.serve_forever, daemon=True).start()
+    return f"http://127.0.0.1:{port}"
+
+
+URL, MIRROR, LISTS = (serve(int(os.environ["PORT"]) + offset) for offset in range(3))
 os.mkdir("site")
 os.mkdir("office")
 
@@ -105,7 +109,7 @@ new = rng.randbytes(MB) + old
 # A connection that breaks in mid-range is resumed at the mirror, and the file keeps its mode.
 publish(old, new)
 os.chmod("office/data", 0o640)
-assert update("breaks", "--mirror", f"{URL}/good/data") == MB
+assert update("breaks", "--mirror", f"{MIRROR}/good/data", "--list", f"{LISTS}/good/data.blocks") == MB
 assert os.stat("office/data").st_mode & 0o777 == 0o640
 
 # A signal leaves the old file, and nothing beside it.
@@ -140,3 +144,15 @@ publish(old, changed)
 connections.clear()
 assert update("good", "--join-gap", "0") == MB // 2
 assert len(connections) == 1, connections
+
+# A large file, in which everything after an insertion has shifted.
+old = b"".join(rng.randbytes(MB) for _ in range(256))
+new = old[:100] + b"inserted" + old[100 : 200 * MB] + old[200 * MB + 3 :]
+publish(old, new)
+assert update("good") == 2 * 32768
+
+# The largest block, and the longest list.
+publish(old, new, "--block-size", str(16 * MB))
+assert update("good") == 2 * 16 * MB
+publish(old[:MB], old[: 8 * MB], "--block-size", "1")
+assert update("good") == 0
