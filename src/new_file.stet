@@ -18,6 +18,8 @@ pub fn save<E>(
   plan: Plan,
   supply: fn(Piece, Size) -> Block fails E | io.Error,
 ) -> Totals fails E | Mismatch | io.Error {
+  claim never uses files except [files.read, io.save_with]
+  claim io.save_with.calls.size <= 1
   claim if succeeds { result.reused + result.downloaded == list.length }
 
   var totals = Totals {}
