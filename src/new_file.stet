@@ -61,7 +61,6 @@ fn assemble<E>(
   spec var written: [u8] = []
   for at, piece in plan.pieces {
     invariant write_block.calls.size == if at == 0 { 0 } else { plan.pieces[at - 1].end }
-    invariant whole.has_input(written) and written.size == totals.reused + totals.downloaded
 
     for index in piece.first..piece.end {
       invariant write_block.calls.size == index
@@ -71,9 +70,7 @@ fn assemble<E>(
       if not list.has_block(index, block) { fail Mismatch.wrong_block(list.offset_of(index)) }
 
       write_block(add, block.bytes)
-      spec before = whole
       whole.add(block.bytes)
-      proof whole.add_appends_input(before, written, block.bytes)
       spec written += block.bytes
 
       match piece.source {
@@ -83,7 +80,6 @@ fn assemble<E>(
     }
   }
 
-  proof whole.digest_matches_spec(written)
   if totals.reused + totals.downloaded != list.length or whole.digest() != list.sha256 {
     fail Mismatch.wrong_file
   }

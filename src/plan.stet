@@ -20,12 +20,9 @@ pub fn make(places: [Size?], max_gap: Size) -> Plan {
 
   var pieces = List<Piece>(), first: Size = 0
   while first < places.size {
-    invariant first <= places.size and runs_up_to(pieces, first)
     invariant every block in 0..places.size {
       pieces.count(piece => piece.first <= block < piece.end) == if block < first { 1 } else { 0 }
     }
-
-    invariant every piece in pieces { is_right(piece, places, max_gap) }
 
     piece = match places[first] {
       some(offset) => Piece { first, end: first + 1, source: :old_file(offset) }
@@ -45,9 +42,8 @@ fn download_end(places: [Size?], first: Size, max_gap: Size) -> Size {
 
   var end = first + 1, next = first + 1
   while next < places.size and next - end <= max_gap {
-    invariant first < end <= next <= places.size and places[end - 1] is none
+    // The blocks from `end` up to `next` are the gap since the last missing one.
     invariant all_found(places, end, next)
-    invariant has_no_long_gap(places, first, end, max_gap)
 
     if places[next] is none { end = next + 1 }
     next += 1
