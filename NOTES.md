@@ -17,3 +17,22 @@
    gap between two missing ranges.
 5. One bad server doesn't stop my update if a mirror has the piece.
 6. The reused and downloaded bytes that I'm told of add up to the new file's length.
+
+## Other rules that a user would notice
+- The report counts bytes of the new file. A joined gap counts as downloaded, and the list and any
+  bad bytes that were thrown away don't count.
+- The publisher is asked first. After a fault, the next server is asked for the rest of the range, and
+  it stays in use until it fails too. Each fault is a line on standard error.
+- Each server gets three tries at a block, and the list gets three. Within a try, a request that gets
+  no answer, a 429, 500, 502, 503 or 504 is sent up to three times. A server may be silent for 30 seconds.
+- If the publisher replaces the file during an update, and no mirror has the blocks still needed, the
+  update fails. A failed update keeps nothing, and the next one starts from the new list.
+- A server that answers a range request with the whole file is used only for a range at the file's start.
+- Redirects are followed, up to five, but only to hosts that the command line names. No proxy is used.
+- A short last block is only looked for at the old file's end, at its own offset, and after the block
+  before it. Otherwise it's downloaded.
+- A block is downloaded once its rolling checksum has matched the wrong bytes 16 times in the old file.
+- If a block of the old file changes between being found and being copied, the update fails.
+- The file is rewritten even if it was up to date, and keeps its permissions. Of two updates at once,
+  the last to finish wins.
+- Ctrl-C, SIGTERM and SIGHUP remove the unfinished copy. After a kill, the next update removes it.
