@@ -28,12 +28,15 @@ pub data BlockList { length: Size, block_size: BlockSize, sha256: Digest, blocks
 // Returns where a block starts in the file. One past the last block, that's the file's length.
 pub fn BlockList.offset_of(self, block: Int) -> Size {
   require 0 <= block <= @blocks.size
+  claim result == if block < @blocks.size { block * @block_size } else { @length }
 
   min(block * @block_size, @length)
 }
 
 pub fn BlockList.size_of(self, block: Int) -> Size {
   require 0 <= block < @blocks.size
+  claim 1 <= result <= @block_size
+  claim if block + 1 < @blocks.size { result == @block_size }
 
   @offset_of(block + 1) - @offset_of(block)
 }

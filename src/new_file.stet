@@ -1,4 +1,5 @@
 // Writes the new file. This is the only place that does, and it trusts no block that it's given.
+import file_changes { Writer, save_by_writer }
 import io
 import sha256
 import ./block_list { Block, BlockList }
@@ -18,58 +19,85 @@ pub fn save<E>(
   plan: Plan,
   supply: fn(Piece, Size) -> Block fails E | io.Error,
 ) -> Totals fails E | Mismatch | io.Error {
-  claim never uses files except [files.read, io.save_with]
-  claim io.save_with.calls.size <= 1
+  claim never uses files except [files.read, save_by_writer, assemble]
+  claim save_by_writer.calls.size <= 1
+  claim before save_by_writer(target, durable, _) { target == path and durable }
+  claim if succeeds { save_by_writer returned _ }
   claim if succeeds { result.reused + result.downloaded == list.length }
 
   var totals = Totals {}
-  io.save_with(path, add => {
+  save_by_writer(path, out => {
     // The save replaces the old file only if this closure succeeds.
-    claim if succeeds { assemble returned _ }
+    claim if succeeds { has_written_edition(out, list) }
 
-    totals = assemble(list, plan, supply, add).totals
+    totals = assemble(list, plan, supply, edit out)
   })
 
   totals
 }
 
-data Assembled { totals: Totals, written: ProofOnly<List<u8>> }
+// The writes have filled the file from its start to its end, and together they have the list's
+// length and SHA-256.
+spec fn has_written_edition(out: Writer, list: BlockList) -> Bool {
+  out.position() == list.length and any contents: List<u8> {
+    contents.size == list.length
+      and sha256.sha256_of(contents) == list.sha256
+      and has_written(contents)
+  }
+}
+
+// Each write so far has put there just what `contents` has at that place.
+spec fn has_written(contents: [u8]) -> Bool {
+  every Writer.add(out, bytes) returned _ {
+    appears_at(contents, bytes, out.position() - bytes.size)
+  }
+}
 
 fn assemble<E>(
   list: BlockList,
   plan: Plan,
   supply: fn(Piece, Size) -> Block fails E | io.Error,
-  add: fn([u8]) fails io.Error,
-) -> Assembled fails E | Mismatch | io.Error {
-  require plan.block_count == list.blocks.size
+  edit out: Writer,
+) -> Totals fails E | Mismatch | io.Error {
+  require plan.block_count == list.blocks.size, out.position() == 0
+  claim never uses files except [files.read, Writer.add]
 
-  // Each block is written once, in order, and only if it's the one that this edition has there.
-  claim before write_block(_, bytes) {
-    write_block.calls.size < list.blocks.size
-      and sha256.sha256_of(bytes) == list.blocks[write_block.calls.size].sha256
+  // Each block is written once, in its place, and only if it's the one that this edition has there.
+  claim before Writer.add(writer, bytes) {
+    index = Writer.add.calls.size
+    index < list.blocks.size
+      and writer.position() == index * list.block_size
+      and sha256.sha256_of(bytes) == list.blocks[index].sha256
   }
-
-  claim if succeeds { write_block.calls.size == list.blocks.size }
 
   claim if succeeds {
-    result.written.size == list.length
-      and sha256.sha256_of(result.written) == list.sha256
-      and result.totals.reused + result.totals.downloaded == list.length
+    Writer.add.calls.size == list.blocks.size and Writer.add never failed
   }
+
+  claim if succeeds { has_written_edition(out, list) }
+  claim if succeeds { result.reused + result.downloaded == list.length }
 
   var whole = sha256.Sha256.new(), totals = Totals {}
   spec var written: [u8] = []
   for at, piece in plan.pieces {
-    invariant write_block.calls.size == if at == 0 { 0 } else { plan.pieces[at - 1].end }
+    invariant Writer.add.calls.size == if at == 0 { 0 } else { plan.pieces[at - 1].end }
+    invariant written.size == list.offset_of(if at == 0 { 0 } else { plan.pieces[at - 1].end })
+    invariant whole.has_input(written) and has_written(written) and Writer.add never failed
+    invariant written.size == out.position()
+    invariant written.size == totals.reused + totals.downloaded
 
     for index in piece.first..piece.end {
-      invariant write_block.calls.size == index
-      invariant whole.has_input(written) and written.size == totals.reused + totals.downloaded
+      invariant Writer.add.calls.size == index
+      invariant written.size == list.offset_of(index)
+      invariant whole.has_input(written) and has_written(written) and Writer.add never failed
+      invariant written.size == out.position()
+      invariant written.size == totals.reused + totals.downloaded
 
       block = supply(piece, index)
       if not list.has_block(index, block) { fail Mismatch.wrong_block(list.offset_of(index)) }
 
-      write_block(add, block.bytes)
+      prove list.offset_of(index) + block.bytes.size == list.offset_of(index + 1)
+      write(edit out, block.bytes)
       whole.add(block.bytes)
       spec written += block.bytes
 
@@ -84,8 +112,13 @@ fn assemble<E>(
     fail Mismatch.wrong_file
   }
 
-  Assembled { totals, written: proof_only(written) }
+  totals
 }
 
-// This has a name so that claims can refer to it.
-fn write_block(add: fn([u8]) fails io.Error, bytes: [u8]) fails io.Error { add(bytes) }
+// A proof that names the calls of `Writer.add` doesn't look inside it, and needs this claim
+// instead.
+fn write(edit out: Writer, bytes: [u8]) fails io.Error {
+  claim if succeeds { out.position() == (old out).position() + bytes.size }
+
+  out.add(bytes)
+}
