@@ -56,6 +56,12 @@ fn default_list_url(server: Url) -> Url fails cli.Error {
 }
 
 fn make_job(url: cli.Setting, file: Path, options: UpdateOptions) -> update.Job fails cli.Error {
+  claim if succeeds {
+    result.file == file
+      and result.join_gap == options.join_gap
+      and result.servers.size == 1 + options.mirrors.size
+  }
+
   server = parse_url(url, "URL")
   list = if options.list is some(given) {
     parse_url(given, "--list")
@@ -69,6 +75,10 @@ fn make_job(url: cli.Setting, file: Path, options: UpdateOptions) -> update.Job 
 }
 
 fn run_update(job: update.Job) -> u8 {
+  claim never uses files except [update.run]
+  claim update.run.calls.size <= 1
+  claim before update.run(given) { given == job }
+
   // The pool is quiet because each failed request is reported in this program's own words.
   with Http = client.new_pool(quiet: true) {
     totals = update.run(job) catch e {

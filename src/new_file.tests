@@ -6,7 +6,7 @@ with Fs, Disk, FileInfo, FileControl = FakeDisk.new()
 // Replaces the file "old" by these three blocks, of which the first counts as reused.
 fn save_blocks(list: BlockList, blocks: [Str]) -> Totals {
   io.save("file", "old")
-  save("file", list, plan.make([0, none, none], 0), (_, index) => {
+  save("file", list, plan.make([0, none, none], list.block_size, 0), (_, index) => {
     expect io.read_text("file") == "old"
     Block.new(copy blocks[index].bytes)
   })

@@ -1,4 +1,5 @@
 // Decides where each block of the new file comes from.
+import ./block_list { BlockSize }
 
 pub type Source = old_file(offset: Size) | server
 
@@ -13,10 +14,9 @@ pub type Plan { pub readonly pieces: List<Piece>, pub readonly block_count: Size
   claim runs_up_to(@pieces, @block_count)
 
 // `places` says where the old file holds each block, if it does. Two missing ranges are joined if
-// there are at most `max_gap` blocks between them.
-pub fn make(places: [Size?], max_gap: Size) -> Plan {
-  claim result.block_count == places.size
-  claim every piece in result.pieces { is_right(piece, places, max_gap) }
+// there are at most `join_gap` bytes between them.
+pub fn make(places: [Size?], block_size: BlockSize, join_gap: Size) -> Plan {
+  claim result.is_right(places, block_size, join_gap)
 
   var pieces = List<Piece>(), first: Size = 0
   while first < places.size {
@@ -26,7 +26,11 @@ pub fn make(places: [Size?], max_gap: Size) -> Plan {
 
     piece = match places[first] {
       some(offset) => Piece { first, end: first + 1, source: :old_file(offset) }
-      none => Piece { first, end: download_end(places, first, max_gap), source: :server }
+      none => Piece {
+        first,
+        end: download_end(places, first, block_size, join_gap),
+        source: :server,
+      }
     }
 
     pieces.push(piece)
@@ -36,12 +40,12 @@ pub fn make(places: [Size?], max_gap: Size) -> Plan {
   Plan { pieces, block_count: places.size }
 }
 
-fn download_end(places: [Size?], first: Size, max_gap: Size) -> Size {
+fn download_end(places: [Size?], first: Size, block_size: BlockSize, join_gap: Size) -> Size {
   require first < places.size, places[first] is none
-  claim is_right_download(places, first, result, max_gap)
+  claim is_right_download(places, first, result, block_size, join_gap)
 
   var end = first + 1, next = first + 1
-  while next < places.size and next - end <= max_gap {
+  while next < places.size and (next - end) * block_size <= join_gap {
     // The blocks from `end` up to `next` are the gap since the last missing one.
     invariant all_found(places, end, next)
 
@@ -61,25 +65,37 @@ spec fn runs_up_to(pieces: [Piece], end: Int) -> Bool {
     and every at in 1..pieces.size { pieces[at].first == pieces[at - 1].end }
 }
 
-spec fn is_right(piece: Piece, places: [Size?], max_gap: Int) -> Bool {
-  match piece.source {
-    :old_file(offset) =>
-      piece.first < places.size and piece.end == piece.first + 1 and places[piece.first] == offset
-    :server => is_right_download(places, piece.first, piece.end, max_gap)
+// A reused piece is one block, from the place where it was found.
+pub spec fn Plan.is_right(self, places: [Size?], block_size: Int, join_gap: Int) -> Bool {
+  @block_count == places.size and every piece in @pieces {
+    match piece.source {
+      :old_file(offset) =>
+        piece.first < places.size and piece.end == piece.first + 1 and places[piece.first] == offset
+      :server => is_right_download(places, piece.first, piece.end, block_size, join_gap)
+    }
   }
 }
 
-// A download starts and ends with a missing block, spans no long gap, and stops only at one.
-spec fn is_right_download(places: [Size?], first: Int, end: Int, max_gap: Int) -> Bool {
+// A download starts and ends with a missing block, spans no long gap, and stops only at one. A gap
+// has a missing block after it, so its blocks are all full ones.
+spec fn is_right_download(
+  places: [Size?],
+  first: Int,
+  end: Int,
+  block_size: Int,
+  join_gap: Int,
+) -> Bool {
   0 <= first < end <= places.size
     and places[first] is none
     and places[end - 1] is none
-    and has_no_long_gap(places, first, end, max_gap)
-    and all_found(places, end, end + max_gap + 1)
-}
-
-spec fn has_no_long_gap(places: [Size?], first: Int, end: Int, max_gap: Int) -> Bool {
-  every from in first..end { not all_found(places, from, min(from + max_gap + 1, end)) }
+    and (every from in first..end {
+      every to in from..end {
+        if all_found(places, from, to) { (to - from) * block_size <= join_gap }
+      }
+    })
+    and every next in end..places.size {
+      if places[next] is none { (next - end) * block_size > join_gap }
+    }
 }
 
 spec fn all_found(places: [Size?], first: Int, end: Int) -> Bool {

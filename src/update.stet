@@ -19,6 +19,20 @@ pub data NoList { fault: remote.Fault }
 pub fn run(job: Job) -> Totals {
   claim never uses files except [files.read, new_file.save]
 
+  // An update has one list, which is the publisher's, and saves that edition once.
+  claim before remote.Client.fetch_list(_, address) { address == job.list }
+  claim remote.Client.fetch_list.calls.size <= 1 and new_file.save.calls.size <= 1
+  claim before new_file.save(path, list, _, _) {
+    path == job.file and last remote.Client.fetch_list returned list
+  }
+
+  // The plan is the right one for what the search found, and for the gap that was asked for.
+  claim before new_file.save(_, list, pieces, _) {
+    any search.find_blocks(searched, _, _) returned places {
+      searched == list and pieces.is_right(places, list.block_size, job.join_gap)
+    }
+  }
+
   old_copy = old_file.open(job.file)
   client = remote.Client.new(job.servers + [job.list])
   list = client.fetch_list(job.list) catch fault { fail NoList { fault } }
@@ -28,7 +42,7 @@ pub fn run(job: Job) -> Totals {
   new_file.save(
     job.file,
     list,
-    plan.make(places, job.join_gap / list.block_size),
+    plan.make(places, list.block_size, job.join_gap),
     (piece, index) => {
       match piece.source {
         :server => missing.block(index, piece.end)
