@@ -79,6 +79,15 @@ fn run_update(job: update.Job) -> u8 {
   claim update.run.calls.size <= 1
   claim before update.run(given) { given == job }
 
+  // Success is reported just when the update succeeded, and with its own counts.
+  claim (result == 0) == (update.run returned _)
+  claim if result == 0 { Console.print.calls.size == 1 }
+  claim before Console.print(line) {
+    any update.run returned totals {
+      line == "reused {totals.reused} bytes, downloaded {totals.downloaded} bytes"
+    }
+  }
+
   // The pool is quiet because each failed request is reported in this program's own words.
   with Http = client.new_pool(quiet: true) {
     totals = update.run(job) catch e {

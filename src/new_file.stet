@@ -8,6 +8,23 @@ import ./plan { Piece, Plan }
 // Bytes of the new file, by where they came from.
 pub data Totals { reused: Size = 0, downloaded: Size = 0 }
 
+// Each byte of the file is counted once, and as downloaded just if its piece comes from a server.
+pub spec fn Totals.is_right(self, list: BlockList, plan: Plan) -> Bool {
+  @reused + @downloaded == list.length and @downloaded == bytes_to_download(list, plan.pieces)
+}
+
+spec fn bytes_to_download(list: BlockList, pieces: [Piece]) -> Int {
+  pieces.sum(piece => if piece.source is :server {
+    bytes_in(list, piece.first, piece.end)
+  } else {
+    0
+  })
+}
+
+spec fn bytes_in(list: BlockList, first: Int, end: Int) -> Int {
+  min(end * list.block_size, list.length) - min(first * list.block_size, list.length)
+}
+
 // `wrong_file` means that the list contradicts itself: each block fits it, but the whole doesn't.
 pub type Mismatch = wrong_block(offset: Size) | wrong_file
 
@@ -23,7 +40,7 @@ pub fn save<E>(
   claim save_by_writer.calls.size <= 1
   claim before save_by_writer(target, durable, _) { target == path and durable }
   claim if succeeds { save_by_writer returned _ }
-  claim if succeeds { result.reused + result.downloaded == list.length }
+  claim if succeeds { result.is_right(list, plan) }
 
   var totals = Totals {}
   save_by_writer(path, out => {
@@ -75,7 +92,7 @@ fn assemble<E>(
   }
 
   claim if succeeds { has_written_edition(out, list) }
-  claim if succeeds { result.reused + result.downloaded == list.length }
+  claim if succeeds { result.is_right(list, plan) }
 
   var whole = sha256.Sha256.new(), totals = Totals {}
   spec var written: [u8] = []
@@ -85,13 +102,18 @@ fn assemble<E>(
     invariant whole.has_input(written) and has_written(written) and Writer.add never failed
     invariant written.size == out.position()
     invariant written.size == totals.reused + totals.downloaded
+    invariant totals.downloaded == bytes_to_download(list, plan.pieces[..at])
 
+    spec earlier = totals.downloaded
     for index in piece.first..piece.end {
       invariant Writer.add.calls.size == index
       invariant written.size == list.offset_of(index)
       invariant whole.has_input(written) and has_written(written) and Writer.add never failed
       invariant written.size == out.position()
       invariant written.size == totals.reused + totals.downloaded
+      invariant totals.downloaded
+        == earlier
+          + if piece.source is :server { written.size - list.offset_of(piece.first) } else { 0 }
 
       block = supply(piece, index)
       if not list.has_block(index, block) { fail Mismatch.wrong_block(list.offset_of(index)) }

@@ -1,8 +1,9 @@
 // One update, from fetching the list to replacing the file.
+import web
 import ./block_list { Block }
 import ./download { Download }
 import ./new_file { Totals }
-import ./old_file
+import ./old_file { OldFile }
 import ./plan
 import ./remote
 import ./search
@@ -18,6 +19,7 @@ pub data NoList { fault: remote.Fault }
 
 pub fn run(job: Job) -> Totals {
   claim never uses files except [files.read, new_file.save]
+  claim never uses network except [web.Http.close, remote.Client.fetch_list, Download.block]
 
   // An update has one list, which is the publisher's, and saves that edition once.
   claim before remote.Client.fetch_list(_, address) { address == job.list }
@@ -33,6 +35,10 @@ pub fn run(job: Job) -> Totals {
     }
   }
 
+  claim if succeeds {
+    any new_file.save(_, list, pieces, _) returned _ { result.is_right(list, pieces) }
+  }
+
   old_copy = old_file.open(job.file)
   client = remote.Client.new(job.servers + [job.list])
   list = client.fetch_list(job.list) catch fault { fail NoList { fault } }
@@ -44,6 +50,21 @@ pub fn run(job: Job) -> Totals {
     list,
     plan.make(places, list.block_size, job.join_gap),
     (piece, index) => {
+      // A block really comes from where its piece says, which is how it's counted.
+      claim if piece.source is :server {
+        OldFile.read never called
+          and if succeeds {
+            any Download.block returned got { got == result }
+          }
+      }
+
+      claim if piece.source is :old_file(offset) {
+        Download.block never called
+          and if succeeds {
+            any OldFile.read(_, at, got) returned _ { at == offset and got == result.bytes }
+          }
+      }
+
       match piece.source {
         :server => missing.block(index, piece.end)
         :old_file(offset) => {
