@@ -1,5 +1,8 @@
 // Gets the missing blocks, checks each one against the list, and turns to the next server when one
 // is bad.
+must only panic explicitly
+
+import sha256
 import system { unquoted_line }
 import tasks
 import ./block_list { Block, BlockList }
@@ -19,6 +22,7 @@ pub type Download {
   current: Size = 0,
   open: remote.Range? = none,
 }
+  claim @current < @servers.size
 
 pub fn Download.new(client: remote.Client, list: BlockList, servers: Servers) -> Download {
   Download { client, list, servers }
@@ -28,11 +32,45 @@ pub fn Download.new(client: remote.Client, list: BlockList, servers: Servers) ->
 // they'll come from one request. After a fault, the next server is asked for just the rest.
 pub fn Download.block(edit self, index: Size, end: Size) -> Block fails Unavailable {
   require index < end <= @list.blocks.size
+  claim if succeeds { @list.has_block(index, result) }
+  claim before remote.Client.open_range(_, address, from, to, _) {
+    (old @servers).has(address)
+      and from == (old @list).offset_of(index)
+      and to == (old @list).offset_of(end)
+  }
+
+  // Unless it's interrupted, it gives up only when every server has been asked for this block.
+  claim if fails and is_interrupted never returned true {
+    every server in @servers { remote.Client.open_range(address: server) called }
+  }
+
+  // By then it has read from each response that it accepted, and none had the block.
+  claim if fails {
+    after remote.Client.open_range returned _ { remote.Range.read called }
+  }
+
+  claim if fails { has_read_only_wrong_bytes(@list, index) }
 
   offset = @list.offset_of(index)
-  for _ in 0..remote.max_tries * @servers.size {
+  spec first = @current
+  for tries in 0..remote.max_tries * @servers.size {
+    invariant @servers == old @servers and @list == old @list
+    invariant if tries > 0 { @open is none }
+    invariant if tries <= @servers.size {
+      @current == first + tries or @current == first + tries - @servers.size
+    }
+
+    invariant every at, server in @servers {
+      if (if at > first { at - first } else { at - first + @servers.size }) < tries {
+        remote.Client.open_range(address: server) called
+      }
+    }
+
+    invariant has_read_only_wrong_bytes(@list, index)
+    invariant after remote.Client.open_range returned _ { remote.Range.read called }
+
     return @try_block(index, end) catch fault {
-      if tasks.is_canceled() { break }
+      if is_interrupted() { break }
       Log.line("blockfetch: {@servers[@current]}, at byte {offset}: {unquoted_line(fault.reason)}")
       @current = (@current + 1) % @servers.size
       continue
@@ -42,7 +80,15 @@ pub fn Download.block(edit self, index: Size, end: Size) -> Block fails Unavaila
   fail Unavailable { offset }
 }
 
+spec fn has_read_only_wrong_bytes(list: BlockList, index: Int) -> Bool {
+  every remote.Range.read(_, size) returned bytes {
+    size == list.size_of(index) and sha256.sha256_of(bytes) != list.blocks[index].sha256
+  }
+}
+
 fn Download.try_block(edit self, index: Size, end: Size) -> Block fails Fault {
+  require index < end <= @list.blocks.size
+
   var range = @open.take() else @open_range(index, end)
   block = Block.new(range.read(@list.size_of(index)))
   if not @list.has_block(index, block) {
@@ -54,5 +100,10 @@ fn Download.try_block(edit self, index: Size, end: Size) -> Block fails Fault {
 }
 
 fn Download.open_range(self, first: Size, end: Size) -> remote.Range fails Fault {
+  require first < end <= @list.blocks.size
+
   @client.open_range(@servers[@current], @list.offset_of(first), @list.offset_of(end), @list.length)
 }
+
+// This has a name so that claims can refer to it.
+fn is_interrupted() -> Bool { tasks.is_canceled() }

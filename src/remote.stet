@@ -1,4 +1,6 @@
 // One HTTP request at a time: for the block list, or for a range of the file.
+must only panic explicitly  // Whatever a server sends, there's a mirror to try next.
+
 import backoff
 import system
 import web
@@ -59,11 +61,16 @@ fn Client.try_list(self, address: Url) -> BlockList fails Fault {
 
 // A range of the file as it arrives. The first `used` bytes of `arrived` have been read.
 pub type Range { call: web.Call, arrived: List<u8> = [], used: Size = 0 }
+  claim @used <= @arrived.size
 
 // Asks for the bytes from `start` up to `end` of a file that should have `length` bytes.
 pub fn Client.open_range(self, address: Url, start: Size, end: Size, length: Size) -> Range
     fails Fault {
   require start < end <= length
+  claim Client.open.calls.size == 1
+  claim before Client.open(_, asked, request) {
+    asked == address and request.headers == [("range", "bytes={start}-{end - 1}")]
+  }
 
   bytes = "bytes={start}-{end - 1}"
   request = web.Request { headers: [("range", bytes)], timeout, max_body: system.no_limit }
@@ -107,6 +114,8 @@ expect parse_content_range("bytes 4-7") is none
 expect parse_content_range("lines 4-7/10") is none
 
 pub fn Range.read(edit self, size: Size) -> List<u8> fails Fault {
+  claim if succeeds { result.size == size }
+
   var bytes = List<u8>()
   bytes.reserve(size)
   while bytes.size < size {

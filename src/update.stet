@@ -35,6 +35,29 @@ pub fn run(job: Job) -> Totals {
     }
   }
 
+  // Only blocks that the plan downloads are asked for.
+  claim before Download.block(_, index, end) {
+    any plan.make returned pieces {
+      any piece in pieces.pieces {
+        piece.source is :server and piece.first <= index < end == piece.end
+      }
+    }
+  }
+
+  // One bad server can't stop an update: a block is given up only after every server was asked.
+  claim if fails download.Unavailable and download.is_interrupted never returned true {
+    every server in job.servers { remote.Client.open_range(address: server) called }
+  }
+
+  // Nor can its bytes fail the save. A wrong block there is one that was reused.
+  claim if fails new_file.Mismatch(:wrong_block(offset)) {
+    any new_file.save(_, list, pieces, _) failed _ {
+      any piece in pieces.pieces {
+        piece.source is :old_file(_) and offset == piece.first * list.block_size
+      }
+    }
+  }
+
   claim if succeeds {
     any new_file.save(_, list, pieces, _) returned _ { result.is_right(list, pieces) }
   }
