@@ -8,6 +8,8 @@
   mirrors don't agree on them. So a stale mirror may supply a block that's the same in both editions.
 - **May the list come from a mirror?** Here it may not, because a stale mirror would silently take the
   office back to an older file. If the publisher's list can't be fetched, the update fails.
+- **When is a slow server a bad one?** The spec doesn't say. Here it's passed over below about 1 KiB a
+  second. One that's only a little faster is kept, even if a mirror would be much quicker.
 
 ## Rules that must always hold
 1. My old file stays untouched until the new one has the length and checksum that the publisher gave.
@@ -25,6 +27,8 @@
   it stays in use until it fails too. Each fault is a line on standard error.
 - Each server gets three tries at a block, and the list gets three. Within a try, a request that gets
   no answer, a 429, 500, 502, 503 or 504 is sent up to three times. A server may be silent for 30 seconds.
+- If there's a mirror, a server's first two tries at a block may each take two minutes, and a second more
+  for each KiB in the block. Its last try may take as long as it needs.
 - If the publisher replaces the file during an update, and no mirror has the blocks still needed, the
   update fails. A failed update keeps nothing, and the next one starts from the new list.
 - A server that answers a range request with the whole file is used only for a range at the file's start.

@@ -1,4 +1,6 @@
 // The publisher's web server and its mirrors, for the tests that run the whole command.
+import net
+import tasks
 import server/scenarios { FakeResponse, PeerRequest, Peers }
 
 // A way to answer a range request.
@@ -31,9 +33,15 @@ pub Servers is Peers {
   }
 }
 
-fn send_range(file: [u8], span: Str, manner: Manner) -> FakeResponse {
+// Returns where a span such as "4-7" starts, and where it ends, which is after its last byte.
+fn parse_span(span: Str) -> (Int, Int) {
   [some(first), some(last)] = span.split('-').map(number => number.to_int()) else panic("bad range")
-  end = min(last + 1, file.size)
+  (first, last + 1)
+}
+
+fn send_range(file: [u8], span: Str, manner: Manner) -> FakeResponse {
+  (first, asked_end) = parse_span(span)
+  end = min(asked_end, file.size)
   if first >= end { return FakeResponse { status: 416 } }
 
   match manner {
@@ -53,5 +61,30 @@ fn partial(file: [u8], first: Int, end: Int) -> FakeResponse {
     status: 206,
     headers: [("content-range", "bytes {first}-{end - 1}/{file.size}")],
     binary_body: copy file[first..end],
+  }
+}
+
+pub const dripping_address = "http://127.0.0.1:8200"
+
+// Serves any range of `file` at `dripping_address`, at one byte in 20 seconds. So it's never silent
+// for long enough to time out.
+pub fn serve_drips(file: [u8]) {
+  listener = net.listen("127.0.0.1", 8200) catch e { panic("can't listen: {e}") }
+  tasks.workers(() => listener.next_client(), client => drip(client, file) catch _ {})
+}
+
+fn drip(client: net.Conn, file: [u8]) {
+  var head = List<u8>()
+  while not head.contains("\r\n\r\n") {
+    if Net.read(client, edit head, 4096) is not :ok(_) { return }
+  }
+
+  rest = head.utf8()?.cut_text("bytes=").1 else panic("no range was asked for")
+  (first, end) = parse_span(rest.cut('\r').0)
+  client.add("HTTP/1.1 206 OK\r\nconnection: close\r\ncontent-length: {end - first}\r\n")
+  client.add("content-range: bytes {first}-{end - 1}/{file.size}\r\n\r\n")
+  for at in first..end {
+    if tasks.sleep(20s) is not :woke { return }
+    client.add(file[at..=at])
   }
 }

@@ -3,7 +3,7 @@ import server/scenarios {
   CommandResult, Peers, check_all_or_nothing, peer_address, read_file, read_file_bytes, run_command,
   set_peer, write_file, check_concurrent, start_command, wait, main_host, set_disk_fault,
 }
-import ./fake_servers { Manner, Servers }
+import ./fake_servers { Manner, Servers, dripping_address, serve_drips }
 import ./samples { Letter, SmallBlockSize, list_of, spell }
 
 with scenarios
@@ -276,6 +276,36 @@ test "each server gets three tries at a block" {
     )
     expect Peers.requests.map(line => line.cut(' ').0).join(" ")
       == "publisher mirror publisher mirror publisher mirror"
+  })
+}
+
+// Passes the scene a command whose publisher sends its list at once, and then a byte in 20 seconds.
+fn with_dripping_publisher(block_size: BlockSize, scene: fn(Text)) {
+  scenarios.run(main, autostart: false, beside: () => serve_drips(today), () => {
+    publish(today, block_size)
+    scene("update {dripping_address}/file file --list {peer_address("publisher")}/file.blocks")
+    expect read_file("file") == today
+  })
+}
+
+test "a server that takes over two minutes for a block is passed over" {
+  with_dripping_publisher(7, command => {
+    expect start_command("{command} {mirror("mirror", today)}").wait_for_exit(125s) == 0
+    expect Peers.requests == ["mirror 0-29"]
+  })
+}
+
+test "the time limit is for one block, and not for a whole range" {
+  with_dripping_publisher(5, command => {
+    expect start_command("{command} {mirror("mirror", today)}").wait_for_exit(11m) == 0
+    expect Peers.requests == []
+  })
+}
+
+test "a slow server is waited for if no other has the block" {
+  with_dripping_publisher(7, command => {
+    expect start_command(command + each("", " {mirror("mirror", yesterday)}")).wait_for_exit(1h)
+      == 0
   })
 }
 
