@@ -6,24 +6,89 @@
 // This is part of the list's format. It's odd, so that no byte's effect is ever shifted out.
 const multiplier: u64 = 0x9e37_79b9_7f4a_7c15
 
+// The checksum as README.md defines it.
+pub spec fn checksum_of(bytes: [u8]) -> u64 { u64(polynomial(bytes) % (1 << 64)) }
+
+spec fn polynomial(bytes: [u8]) -> Int {
+  claim result >= 0
+
+  byte = bytes.last() else return 0
+  (polynomial(bytes[..bytes.size - 1]) + byte) * multiplier
+}
+
 pub fn checksum(bytes: [u8]) -> u64 {
+  claim result == checksum_of(bytes)
+
   var sum: u64 = 0
-  for byte in bytes { sum = (sum +% u64(byte)) *% multiplier }
+  for at, byte in bytes {
+    invariant sum == polynomial(bytes[..at]) % (1 << 64)
+
+    sum = (sum +% u64(byte)) *% multiplier
+  }
+
   sum
 }
 
 // Slides a window of one size. `first_weight` is what the window's first byte is multiplied by.
-pub type Slider { first_weight: u64 }
+pub type Slider { pub readonly window_size: Size, first_weight: u64 }
+  claim @first_weight == weight(@window_size) % (1 << 64)
+
+spec fn weight(size: Int) -> Int {
+  claim result > 0
+
+  if size <= 0 { 1 } else { weight(size - 1) * multiplier }
+}
 
 pub fn Slider.new(window_size: Size) -> Slider {
+  claim result.window_size == window_size
+
   var first_weight: u64 = 1
-  for _ in 0..window_size { first_weight = first_weight *% multiplier }
-  Slider { first_weight }
+  for size in 0..window_size {
+    invariant first_weight == weight(size) % (1 << 64)
+
+    first_weight = first_weight *% multiplier
+  }
+
+  Slider { window_size, first_weight }
 }
 
 // Takes a window's checksum, and returns that of the window one byte further on.
 pub fn Slider.slide(self, sum: u64, leaving: u8, entering: u8) -> u64 {
   (sum +% (u64(entering) -% u64(leaving) *% @first_weight)) *% multiplier
+}
+
+// Sliding to the window at `at` gives that window's own checksum.
+pub proof fn slides(slider: Slider, bytes: [u8], at: Int, sum: u64) {
+  require 1 <= at <= bytes.size - slider.window_size, slider.window_size > 0
+  require sum == checksum_of(bytes[at - 1..at - 1 + slider.window_size])
+  claim slider.slide(sum, bytes[at - 1], bytes[at - 1 + slider.window_size])
+    == checksum_of(bytes[at..at + slider.window_size])
+
+  size = slider.window_size
+  window = bytes[at - 1..at - 1 + size]
+  first_byte(window)
+  prove window[1..] == bytes[at..at + size][..size - 1]
+  prove polynomial(bytes[at..at + size])
+    == (polynomial(window[1..]) + bytes[at - 1 + size]) * multiplier
+  wraps(slider, sum, bytes[at - 1], bytes[at - 1 + size], polynomial(window[1..]), weight(size))
+}
+
+// What the first byte adds doesn't depend on the others, so it can be taken out.
+proof fn first_byte(bytes: [u8]) {
+  require bytes.size > 0
+  claim polynomial(bytes) == bytes[0] * weight(bytes.size) + polynomial(bytes[1..])
+
+  if bytes.size > 1 {
+    first_byte(bytes[..bytes.size - 1])
+    prove bytes[..bytes.size - 1][1..] == bytes[1..][..bytes.size - 2]
+  }
+}
+
+// `slide` can work modulo 2^64 throughout.
+proof fn wraps(slider: Slider, sum: u64, leaving: u8, entering: u8, rest: Int, exact_weight: Int) {
+  require rest >= 0, exact_weight >= 0, slider.first_weight == exact_weight % (1 << 64)
+  require sum == (leaving * exact_weight + rest) % (1 << 64)
+  claim slider.slide(sum, leaving, entering) == (rest + entering) * multiplier % (1 << 64)
 }
 
 expect checksum([]) == 0
