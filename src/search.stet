@@ -2,6 +2,7 @@
 import io
 import sha256
 import ./block_list { BlockList, Checksums }
+import ./filter { Filter }
 import ./old_file { OldFile }
 import ./rolling
 
@@ -59,6 +60,7 @@ type Search {
   watched: Map<u64, Watch>,
   filter: Filter,
 }
+  claim every sum, _ in @watched { @filter.sums.has(sum) }
 
 type Watch { blocks_wanted: Int = 0, false_matches: Int = 0 }
 
@@ -69,8 +71,8 @@ fn Search.new(blocks: [Checksums], block_size: Size) -> Search {
     watched.get_or_insert(block.rolling, Watch {}).blocks_wanted += 1
   }
 
-  filter = Filter.of(watched.keys())
-  Search { block_size, slider: rolling.Slider.new(block_size), wanted, watched, filter }
+  slider = rolling.Slider.new(block_size)
+  Search { block_size, slider, wanted, filter: Filter.of(watched.keys()), watched }
 }
 
 // Tries every window of `bytes`, which are at `offset` in the old file. It doesn't jump over a
@@ -105,35 +107,4 @@ fn Search.try_window(edit self, window: [u8], sum: u64, offset: Size) {
     _ = @watched.swap_remove(sum)
     @filter.remove(sum)
   }
-}
-
-// Rules out nearly every checksum with one read of a bit, which is far quicker than a Map. A
-// checksum's slot is its top bits, and `counts` has the number of checksums in each slot.
-type Filter { bits: List<u64>, shift: Shift, counts: Map<u64, Int> = Map() }
-type Shift = Int where 0 <= it < 64
-
-fn Filter.of(sums: [u64]) -> Filter {
-  var slot_bits = 6
-  while slot_bits < 28 and 1 << slot_bits < 256 * sums.size { slot_bits += 1 }
-
-  var filter = Filter { bits: List.filled(1 << (slot_bits - 6), u64(0)), shift: 64 - slot_bits }
-  for sum in sums {
-    slot = sum >> filter.shift
-    filter.counts.increment(slot)
-    filter.bits[Int(slot / 64)] |= u64(1) << (slot % 64)
-  }
-
-  filter
-}
-
-fn Filter.may_have(self, sum: u64) -> Bool {
-  slot = sum >> @shift
-  (@bits[Int(slot / 64)] >> (slot % 64)) & 1 == 1
-}
-
-fn Filter.remove(edit self, sum: u64) {
-  slot = sum >> @shift
-  edit count = @counts.get(slot) else panic("only a watched checksum is removed")
-  count -= 1
-  if count == 0 { @bits[Int(slot / 64)] &= ~(u64(1) << (slot % 64)) }
 }

@@ -60,11 +60,3 @@ test "a rolling checksum that keeps matching the wrong bytes is given up" {
   expect search_in("{second}.".repeat(15) + first, list) == [15 * 2049]
   expect search_in("{second}.".repeat(16) + first, list) == [none]
 }
-
-test "removing a checksum from the filter leaves the others in its slot" {
-  var filter = Filter.of([1, 2])
-  filter.remove(1)
-  expect filter.may_have(2)
-  filter.remove(2)
-  expect not filter.may_have(2)
-}
