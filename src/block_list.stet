@@ -17,7 +17,13 @@ pub type BlockSize = Int where 1 <= it <= max_block_size
 pub type Digest = [u8; 32]
 pub data Checksums { rolling: u64, sha256: Digest }
 
+pub spec fn checksums_of(block: [u8]) -> Checksums {
+  Checksums { rolling: rolling.checksum_of(block), sha256: sha256.sha256_of(block) }
+}
+
 pub fn Checksums.of(block: [u8]) -> Checksums {
+  claim result == checksums_of(block)
+
   Checksums { rolling: rolling.checksum(block), sha256: sha256.sha256(block) }
 }
 

@@ -3,6 +3,14 @@ import io
 
 // If there's no file yet, `file` is none and it reads as an empty one.
 pub type OldFile { file: io.File?, pub readonly length: Size }
+  claim @file is not none or @length == 0
+
+// The old file has this length, and each read of it so far has agreed with `contents`. Another
+// program could change it at any time, so this is the condition of claims about what it holds.
+pub spec fn OldFile.holds(self, contents: [u8]) -> Bool {
+  contents.size == @length
+    and every OldFile.read(_, at, got) returned _ { appears_at(contents, got, at) }
+}
 
 pub fn open(path: Path) -> OldFile fails io.Error {
   stat = io.stat(path) else return OldFile { file: none, length: 0 }
@@ -17,6 +25,15 @@ pub fn open(path: Path) -> OldFile fails io.Error {
 // Fills `into` with the bytes at this offset.
 pub fn OldFile.read(self, at: Int, edit into: [u8]) fails io.Error {
   require 0 <= at <= @length - into.size
+  claim if succeeds and not into.is_empty() {
+    any io.File.read_at(file, from, got) returned count {
+      @file is some(own)
+        and file.name == own.name
+        and from == at
+        and count == into.size
+        and got == into
+    }
+  }
 
   file = @file else return
   if file.read_at(at, edit into) < into.size { fail file.error(:changed) }
