@@ -81,6 +81,14 @@ pub spec fn windows_of(bytes: [u8], size: Int) -> [Checksums] {
   windows_of(bytes[..bytes.size - 1], size) + [checksums_of(bytes[bytes.size - size..])]
 }
 
+// The old file has this full block at some offset, and it isn't one that would be given up.
+pub spec fn can_reuse(contents: [u8], list: BlockList, index: Int) -> Bool {
+  windows = windows_of(contents, list.block_size)
+  0 <= index < list.length / list.block_size
+    and windows.has(list.blocks[index])
+    and false_matches(list.blocks[index], windows) < 16
+}
+
 // A block that's found is there. One that isn't found is nowhere, or else was given up.
 pub spec fn is_right_place(place: Size?, block: Checksums, windows: [Checksums]) -> Bool {
   match place {

@@ -1,6 +1,6 @@
 // One update, from fetching the list to replacing the file.
 import web
-import ./block_list { Block }
+import ./block_list { Block, BlockList }
 import ./download { Download }
 import ./new_file { Totals }
 import ./old_file { OldFile }
@@ -32,6 +32,19 @@ pub fn run(job: Job) -> Totals {
   claim before new_file.save(_, list, pieces, _) {
     any search.find_blocks(searched, _, _) returned places {
       searched == list and pieces.is_right(places, list.block_size, job.join_gap)
+    }
+  }
+
+  // What the old file holds is downloaded only in a small gap.
+  claim before new_file.save(_, list, pieces, _) {
+    any old_file.open(path) returned old_copy {
+      path == job.file and every contents: List<u8> {
+        if old_copy.holds(contents) {
+          every piece in pieces.pieces {
+            if piece.source is :server { wastes_little(piece, contents, list, job.join_gap) }
+          }
+        }
+      }
     }
   }
 
@@ -98,4 +111,18 @@ pub fn run(job: Job) -> Totals {
       }
     },
   )
+}
+
+// The piece neither starts nor ends with a block that could be reused, and a run of those inside it
+// has at most `join_gap` bytes.
+spec fn wastes_little(piece: plan.Piece, contents: [u8], list: BlockList, join_gap: Int) -> Bool {
+  not search.can_reuse(contents, list, piece.first)
+    and not search.can_reuse(contents, list, piece.end - 1)
+    and every from in piece.first..piece.end {
+      every to in from..piece.end {
+        if every index in from..to { search.can_reuse(contents, list, index) } {
+          (to - from) * list.block_size <= join_gap
+        }
+      }
+    }
 }
