@@ -4,6 +4,7 @@ import server/scenarios {
   set_peer, write_file, check_concurrent, start_command, wait, main_host, set_disk_fault,
 }
 import ./fake_servers { Manner, Servers, dripping_address, serve_drips }
+import ./model
 import ./samples { Letter, SmallBlockSize, list_of, spell }
 
 with scenarios
@@ -119,37 +120,6 @@ test "the first update downloads the whole file, even an empty one" {
     publish(file)
     expect update_with("") == CommandResult { stdout: report(0, file.size) }
     expect read_file("file") == file
-  })
-}
-
-test "an update matches a simple model" (
-  old_letters: List<Letter>,
-  new_letters: List<Letter>,
-  block_size: SmallBlockSize,
-  join_gap: SmallBlockSize,
-) {
-  // Whole blocks only, since the search doesn't promise to find a short one.
-  old_bytes = spell(old_letters)
-  new_bytes = spell(new_letters[..new_letters.size - new_letters.size % block_size])
-
-  var ranges = List<(Int, Int)>()
-  for at in 0..new_bytes.size by block_size {
-    if old_bytes.contains(new_bytes[at..at + block_size]) { continue }
-    if ranges.last() is some((_, end)) and at - end <= join_gap {
-      ranges[ranges.size - 1].1 = at + block_size
-    } else {
-      ranges.push((at, at + block_size))
-    }
-  }
-
-  downloaded = ranges.sum(((start, end)) => end - start)
-  with_tool(() => {
-    write_file("file", old_bytes)
-    publish(new_bytes, block_size)
-    expect update_with("--join-gap {join_gap}")
-      == CommandResult { stdout: report(new_bytes.size - downloaded, downloaded) }
-    expect Peers.requests == ranges.map(((start, end)) => "publisher {start}-{end - 1}")
-    expect read_file_bytes("file") == new_bytes
   })
 }
 
@@ -328,6 +298,158 @@ test "an update succeeds just when each block is good somewhere" (damage: [Damag
     } else {
       expect outcome.stdout == report(6, 24) and read_file("file") == today
     }
+  })
+}
+
+// ## Drawn files and servers
+
+type JoinGap = Int where 0 <= it <= 11
+type Holding = intact | damaged(positions: List<u8>) | longer | shorter | gone
+data DrawnServer { holds: Holding, manner: Manner }
+type DrawnMirrors = List<DrawnServer> where it.size <= 3
+
+fn DrawnServer.set_up(self, name: Str, new_bytes: [u8]) -> model.Server {
+  file: List<u8>? = match @holds {
+    :intact => copy new_bytes
+    :damaged(positions) => List.filled_by(new_bytes.size, at => {
+      if positions.any(position => Int(position) % new_bytes.size == at) {
+        '?'
+      } else {
+        new_bytes[at]
+      }
+    })
+    :longer => concat([new_bytes, "a"])
+    :shorter => copy new_bytes[..new_bytes.size / 2]
+    :gone => none
+  }
+
+  if file is some(bytes) { Peers.files[name] = bytes } else { _ = Peers.files.swap_remove(name) }
+  Peers.manners[name] = @manner
+  model.Server { name, file, manner: @manner }
+}
+
+// Runs an update, of which the first server is the publisher, and compares all that it does with
+// the model. Returns whether it succeeded.
+fn check_update(
+  old_bytes: [u8],
+  new_bytes: [u8],
+  block_size: BlockSize,
+  join_gap: Int,
+  drawn: [DrawnServer],
+) -> Bool {
+  write_file("file", old_bytes)
+  publish(new_bytes, block_size)
+  Peers.requests = []
+  var servers = List<model.Server>(), options = "--join-gap {join_gap}"
+  for at, server in drawn {
+    name = if at == 0 { "publisher" } else { "mirror{at}" }
+    servers.push(server.set_up(name, new_bytes))
+    if at > 0 { options.add(" --mirror {peer_address(name)}/file") }
+  }
+
+  ranges = model.missing_ranges(old_bytes, new_bytes, block_size, join_gap)
+  expected = model.download(ranges, servers, new_bytes, block_size)
+  outcome = update_with(options)
+  expect Peers.requests == expected.requests
+  expect outcome.stderr.count("\n") == expected.faults + Int(expected.stuck_at is not none)
+  if expected.stuck_at is some(offset) {
+    expect outcome.exit_code == 1 and outcome.stdout == ""
+    expect outcome.stderr.ends_with("no server has a good block at byte {offset}\n")
+    expect read_file_bytes("file") == old_bytes
+    return false
+  }
+
+  downloaded = ranges.sum(range => range.end - range.start)
+  expect outcome.exit_code == 0
+    and outcome.stdout == report(new_bytes.size - downloaded, downloaded)
+  expect read_file_bytes("file") == new_bytes
+  true
+}
+
+const good_server = DrawnServer { holds: :intact, manner: :honest }
+
+test "an update matches a simple model" (
+  old_letters: List<Letter>,
+  new_letters: List<Letter>,
+  block_size: SmallBlockSize,
+  join_gap: JoinGap,
+) {
+  with_tool(() => {
+    expect check_update(spell(old_letters), spell(new_letters), block_size, join_gap, [good_server])
+  })
+}
+
+test "a short last block is reused just where it's looked for" {
+  with_tool(() => {
+    for old_text in ["", "e", "ef", "..ef", "....ef.", ".abcdef.", "abcd.ef.", "abcd.abcdef."] {
+      expect check_update(old_text, "abcdef", 4, 0, [good_server])
+    }
+  })
+}
+
+// Two files that are drawn apart seldom need several ranges, so here the old one is made from the
+// new one, which has no two bytes alike. Each byte is kept, or changed, or has another before it.
+type Change = kept | also_kept | changed | shifted
+type Changes = List<Change> where it.size <= 40
+
+fn two_editions(changes: Changes) -> (List<u8>, List<u8>) {
+  new_bytes = List.filled_by(changes.size, at => u8(65 + at))
+  var old_bytes = List<u8>()
+  for at, change in changes {
+    if change is :changed | :shifted { old_bytes.push('.') }
+    if change is not :changed { old_bytes.push(new_bytes[at]) }
+  }
+
+  (old_bytes, new_bytes)
+}
+
+test "an update from any servers matches the model" (
+  changes: Changes,
+  block_size: SmallBlockSize,
+  join_gap: JoinGap,
+  publisher: DrawnServer,
+  mirrors: DrawnMirrors,
+) {
+  (old_bytes, new_bytes) = two_editions(changes)
+  with_tool(() => {
+    _ = check_update(old_bytes, new_bytes, block_size, join_gap, [publisher] + mirrors)
+  })
+}
+
+test "one good server is enough, wherever it is among the others" (
+  changes: Changes,
+  block_size: SmallBlockSize,
+  join_gap: JoinGap,
+  others: DrawnMirrors,
+  position: u8,
+) {
+  (old_bytes, new_bytes) = two_editions(changes)
+  var servers: List<DrawnServer> = copy others
+  servers.insert(Int(position) % (others.size + 1), good_server)
+  with_tool(() => {
+    expect check_update(old_bytes, new_bytes, block_size, join_gap, servers)
+  })
+}
+
+test "servers that each lack some blocks make up for each other" (
+  changes: Changes,
+  block_size: SmallBlockSize,
+  join_gap: JoinGap,
+  holders: [u8; 40],
+) {
+  (old_bytes, new_bytes) = two_editions(changes)
+  var servers = List<DrawnServer>()
+  for server in 0..3 {
+    var positions = List<u8>()
+    for at in 0..new_bytes.size {
+      if Int(holders[at / block_size]) % 3 != server { positions.push(u8(at)) }
+    }
+
+    servers.push(DrawnServer { holds: :damaged(positions), manner: :honest })
+  }
+
+  with_tool(() => {
+    expect check_update(old_bytes, new_bytes, block_size, join_gap, servers)
   })
 }
 

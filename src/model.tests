@@ -1,0 +1,85 @@
+// What an update should ask for and report, worked out slowly from the rules in NOTES.md. It shares
+// no code with the program.
+import ./fake_servers { Manner }
+
+// The bytes from `start` up to `end`.
+pub data Span { start: Int, end: Int }
+
+// Returns the ranges to download, with those that are close joined.
+pub fn missing_ranges(
+  old_bytes: [u8],
+  new_bytes: [u8],
+  block_size: Int,
+  join_gap: Int,
+) -> List<Span> {
+  var ranges = List<Span>()
+  for start in 0..new_bytes.size by block_size {
+    if is_reusable(old_bytes, new_bytes, start, block_size) { continue }
+    end = min(start + block_size, new_bytes.size)
+    if ranges.last() is some(last) and start - last.end <= join_gap {
+      ranges[ranges.size - 1].end = end
+    } else {
+      ranges.push(Span { start, end })
+    }
+  }
+
+  ranges
+}
+
+fn is_reusable(old_bytes: [u8], new_bytes: [u8], start: Int, block_size: Int) -> Bool {
+  block = new_bytes[start..].first_items(block_size)
+  if block.size == block_size { return old_bytes.contains(block) }
+  if old_bytes.ends_with(block) or old_bytes.slice(start, start + block.size) == block {
+    return true
+  }
+
+  start > 0
+    and old_bytes.find_bytes(new_bytes[start - block_size..start]) is some(before)
+    and old_bytes[before + block_size..].starts_with(block)
+}
+
+// `file` is none if the server answers with 404.
+pub data Server { name: Text, file: List<u8>?, manner: Manner }
+
+// Returns where the good blocks end, in the server's response to a request for this range.
+fn Server.good_up_to(self, range: Span, new_bytes: [u8], block_size: Int) -> Int {
+  file = @file else return range.start
+  if file.size != new_bytes.size { return range.start }
+
+  sent_end = match @manner {
+    :honest => range.end
+    :ends_early => range.start + 6
+    :ignores_ranges | :wrong_range => if range.start == 0 { range.end } else { range.start }
+    :no_content_range => range.start
+  }
+
+  for start in range.start..range.end by block_size {
+    end = min(start + block_size, range.end)
+    if end > sent_end or file[start..end] != new_bytes[start..end] { return start }
+  }
+
+  range.end
+}
+
+// `stuck_at` is the offset of the block that the update gives up on, if it does.
+pub data Outcome { requests: List<Text> = [], faults: Int = 0, stuck_at: Int? = none }
+
+pub fn download(ranges: [Span], servers: [Server], new_bytes: [u8], block_size: Int) -> Outcome {
+  var outcome = Outcome {}
+  for range in ranges {
+    var start = range.start, tries = 0
+    while start < range.end {
+      if tries == 3 * servers.size { return Outcome { ..outcome, stuck_at: start } }
+
+      // Each fault moves on to the next server.
+      server = servers[outcome.faults % servers.size]
+      outcome.requests.push("{server.name} {start}-{range.end - 1}")
+      reached = server.good_up_to(Span { ..range, start }, new_bytes, block_size)
+      tries = if reached > start { 1 } else { tries + 1 }
+      start = reached
+      if start < range.end { outcome.faults += 1 }
+    }
+  }
+
+  outcome
+}
