@@ -54,7 +54,6 @@ pub fn Download.block(edit self, index: Size, end: Size) -> Block fails Unavaila
   offset = @list.offset_of(index)
   spec first = @current
   for tries in 0..remote.max_tries * @servers.size {
-    invariant @servers == old @servers and @list == old @list
     invariant if tries > 0 { @open is none }
     invariant if tries <= @servers.size {
       @current == first + tries or @current == first + tries - @servers.size
@@ -65,9 +64,6 @@ pub fn Download.block(edit self, index: Size, end: Size) -> Block fails Unavaila
         remote.Client.open_range(address: server) called
       }
     }
-
-    invariant has_read_only_wrong_bytes(@list, index)
-    invariant after remote.Client.open_range returned _ { remote.Range.read called }
 
     limit = time_limit(@list.size_of(index), tries, @servers.size)
     return tasks.limit_waits(limit, () => @try_block(index, end)) catch fault {

@@ -20,11 +20,7 @@ pub fn Filter.of(sums: [u64]) -> Filter {
   while slot_bits < 28 and 1 << slot_bits < 256 * sums.size { slot_bits += 1 }
 
   var filter = Filter { bits: List.filled(1 << (slot_bits - 6), u64(0)), shift: 64 - slot_bits }
-  for at, sum in sums {
-    invariant filter.sums == sums[..at]
-
-    filter.add(sum)
-  }
+  for sum in sums { filter.add(sum) }
 
   filter
 }
@@ -33,10 +29,6 @@ fn Filter.add(edit self, sum: u64) {
   claim @sums == old @sums + [sum]
 
   slot = sum >> @shift
-  prove every other: u64 {
-    count_in(@sums + [sum], @shift, other) == count_in(@sums, @shift, other) + Int(other == slot)
-  }
-
   @counts.get_or_insert(slot, 0) += 1
   set(edit @bits, slot)
   @sums = proof_only(@sums + [sum])

@@ -67,9 +67,6 @@ pub proof fn slides(slider: Slider, bytes: [u8], at: Int, sum: u64) {
   size = slider.window_size
   window = bytes[at - 1..at - 1 + size]
   first_byte(window)
-  prove window[1..] == bytes[at..at + size][..size - 1]
-  prove polynomial(bytes[at..at + size])
-    == (polynomial(window[1..]) + bytes[at - 1 + size]) * multiplier
   wraps(slider, sum, bytes[at - 1], bytes[at - 1 + size], polynomial(window[1..]), weight(size))
 }
 
@@ -78,10 +75,7 @@ proof fn first_byte(bytes: [u8]) {
   require bytes.size > 0
   claim polynomial(bytes) == bytes[0] * weight(bytes.size) + polynomial(bytes[1..])
 
-  if bytes.size > 1 {
-    first_byte(bytes[..bytes.size - 1])
-    prove bytes[..bytes.size - 1][1..] == bytes[1..][..bytes.size - 2]
-  }
+  if bytes.size > 1 { first_byte(bytes[..bytes.size - 1]) }
 }
 
 // `slide` can work modulo 2^64 throughout.

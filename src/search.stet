@@ -41,8 +41,6 @@ pub fn find_blocks(list: BlockList, old_file: OldFile, step: Size = 1 << 22) -> 
   var buffer = List.filled(min(stride + list.block_size - 1, old_file.length), u8(0))
   var at = 0
   while at + list.block_size <= old_file.length and not search.watched.is_empty() {
-    invariant search.blocks == full_blocks and search.slider.window_size == list.block_size
-    invariant search.windows.size == at
     invariant every contents: List<u8> {
       if old_file.holds(contents) {
         search.windows.is_prefix_of(windows_of(contents, list.block_size))
@@ -117,7 +115,6 @@ fn find_short_block(list: BlockList, old_file: OldFile, places: [Size?]) -> Size
   if places.last() is some(some(before)) { likely.push(before + list.block_size) }
 
   for tried, at in likely {
-    invariant bytes.size == list.size_of(block)
     invariant every contents: List<u8> {
       if old_file.holds(contents) {
         every other in likely[..tried] { not has_last_block(contents, list, other) }
@@ -126,10 +123,6 @@ fn find_short_block(list: BlockList, old_file: OldFile, places: [Size?]) -> Size
 
     if not (0 <= at <= old_file.length - bytes.size) { continue }
     old_file.read(at, edit bytes)
-    prove every contents: List<u8> {
-      if old_file.holds(contents) { contents[at..at + bytes.size] == bytes }
-    }
-
     if sha256.sha256(bytes) == list.blocks[block].sha256 { return at }
   }
 
@@ -188,11 +181,6 @@ proof fn has_finished(search: Search, windows: [Checksums]) {
   require search.windows.is_prefix_of(windows)
   require search.windows.size == windows.size or search.watched.is_empty()
   claim every block in search.blocks { is_right_place(search.found.get(block), block, windows) }
-
-  prove windows == search.windows + windows[search.windows.size..]
-  prove every block in search.blocks {
-    false_matches(block, search.windows) <= false_matches(block, windows)
-  }
 }
 
 spec fn count_with(blocks: [Checksums], sum: u64) -> Int {
@@ -255,7 +243,7 @@ fn Search.scan(edit self, bytes: [u8], offset: Size) {
   // In a run of equal bytes the checksum stays the same, and one lookup will do for all of it.
   var unwatched: u64? = none
   for at in 1..bytes.size - size + 1 {
-    invariant @blocks == old @blocks and @slider == old @slider
+    // `sum` belongs to the window before this one, and each earlier window has been passed once.
     invariant sum == rolling.checksum_of(bytes[at - 1..at - 1 + size])
     invariant @windows == old @windows + windows_of(bytes, size)[..at]
     invariant if unwatched is some(other) { not @watched.has(other) }
