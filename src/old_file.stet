@@ -13,6 +13,17 @@ pub spec fn OldFile.holds(self, contents: [u8]) -> Bool {
 }
 
 pub fn open(path: Path) -> OldFile fails io.Error {
+  // The length is the whole file's, so that the search leaves none of it out.
+  claim if succeeds {
+    if result.file is some(file) {
+      file.name == path.display() and any io.File.size(sized) returned size {
+        sized.name == file.name and size == result.length
+      }
+    } else {
+      any io.stat(asked) returned stat { asked == path and stat is none }
+    }
+  }
+
   stat = io.stat(path) else return OldFile { file: none, length: 0 }
   if stat.kind is :folder { fail io.error(path, :is_folder) }
   if stat.kind is not :file { fail io.error(path, :not_file) }
