@@ -2,6 +2,7 @@
 import net
 import tasks
 import server/scenarios { FakeResponse, PeerRequest, Peers }
+import ./samples { list_of }
 
 // A way to answer a range request.
 pub type Manner = honest | ignores_ranges | wrong_range | no_content_range | ends_early
@@ -18,6 +19,9 @@ pub Servers is Peers {
   fn respond(edit self, request: PeerRequest) -> FakeResponse {
     match request.route {
       ["GET", "file.blocks"] if request.peer == "publisher" => FakeResponse { body: @list }
+      ["GET", "file.blocks"] if @files.get(request.peer) is some(file) => FakeResponse {
+        body: list_of(file, 4).encode(),
+      }
       ["GET", "file"] => {
         span = request.header("range")?.strip_prefix("bytes=") else panic("no range was asked for")
         @requests.push("{request.peer} {span}")

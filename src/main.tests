@@ -227,6 +227,16 @@ test "mirrors that are down, silent or stale are passed over" {
   })
 }
 
+test "a redirect to a stale mirror's list doesn't take the office back to yesterday" {
+  with_office(() => {
+    write_file("file", today)
+    list = "{peer_address("publisher")}/moved?to={peer_address("stale")}/file.blocks"
+    outcome = update_with("--list {list} {mirror("stale", yesterday)}")
+    expect read_file("file") == today
+    expect outcome.exit_code == 1 and outcome.stderr.contains("redirects")
+  })
+}
+
 test "a response that ends early is resumed at the block that it cut" {
   with_office(() => {
     Peers.manners["publisher"] = :ends_early
