@@ -28,6 +28,15 @@ pub fn run(job: Job) -> Totals {
     path == job.file and last remote.Client.fetch_list returned list
   }
 
+  // Until it has that list, a request and its redirects can reach only the publisher's servers.
+  claim before web.send_listed(allowed, address) {
+    if remote.Client.fetch_list never returned _ {
+      address == web.full_url(job.list) and every origin in allowed {
+        origin == job.list.origin() or origin == job.servers[0].origin()
+      }
+    }
+  }
+
   // The plan is the right one for what the search found, and for the gap that was asked for.
   claim before new_file.save(_, list, pieces, _) {
     any search.find_blocks(searched, _, _) returned places {
