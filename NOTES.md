@@ -7,7 +7,8 @@
   to it if it has the SHA-256 that the list gives for its place. ETags and dates aren't used, since
   mirrors don't agree on them. So a stale mirror may supply a block that's the same in both editions.
 - **May the list come from a mirror?** Here it may not, because a stale mirror would silently take the
-  office back to an older file. If the publisher's list can't be fetched, the update fails.
+  office back to an older file. If the publisher's list can't be fetched, or is redirected to a mirror,
+  the update fails. An office that trusts a mirror's list can name it by `--list`.
 - **When is a slow server a bad one?** The spec doesn't say. Here it's passed over below about 1 KiB a
   second. One that's only a little faster is kept, even if a mirror would be much quicker.
 
@@ -32,7 +33,8 @@
 - If the publisher replaces the file during an update, and no mirror has the blocks still needed, the
   update fails. A failed update keeps nothing, and the next one starts from the new list.
 - A server that answers a range request with the whole file is used only for a range at the file's start.
-- Redirects are followed, up to five, but only to hosts that the command line names. No proxy is used.
+- Redirects are followed, up to five, but only to servers that the command line names, and for the list
+  only to the server of the URL or of `--list`. No proxy is used.
 - A short last block is only looked for at the old file's end, at its own offset, and after the block
   before it. Otherwise it's downloaded.
 - A block is downloaded once its rolling checksum has matched the wrong bytes 16 times in the old file.

@@ -237,6 +237,23 @@ test "a redirect to a stale mirror's list doesn't take the office back to yester
   })
 }
 
+test "the list may be redirected between the publisher's own servers" {
+  with_office(() => {
+    list = "{peer_address("lists")}/moved?to={peer_address("publisher")}/file.blocks"
+    expect update_with("--list {list}") == CommandResult { stdout: report(6, 24) }
+  })
+}
+
+test "a range may be redirected to a mirror" {
+  with_office(() => {
+    publisher = peer_address("publisher")
+    options = "--list {publisher}/file.blocks {mirror("mirror", today)}"
+    expect run_command("update {publisher}/moved?to={peer_address("mirror")}/file file {options}")
+      == CommandResult { stdout: report(6, 24) }
+    expect Peers.requests == ["mirror 0-23"]
+  })
+}
+
 test "a response that ends early is resumed at the block that it cut" {
   with_office(() => {
     Peers.manners["publisher"] = :ends_early

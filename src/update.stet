@@ -85,10 +85,13 @@ pub fn run(job: Job) -> Totals {
   }
 
   old_copy = old_file.open(job.file)
-  client = remote.Client.new(job.servers + [job.list])
-  list = client.fetch_list(job.list) catch fault { fail NoList { fault } }
+
+  // Nothing checks the list, so it can't come from a mirror, which may have an older one.
+  publisher = remote.Client.new([job.list, job.servers[0]])
+  list = publisher.fetch_list(job.list) catch fault { fail NoList { fault } }
   places = search.find_blocks(list, old_copy)
 
+  client = remote.Client.new(job.servers + [job.list])
   var missing = Download.new(client, list, job.servers)
   new_file.save(
     job.file,
