@@ -78,11 +78,7 @@ pub fn serve_drips(file: [u8]) {
 }
 
 fn drip(client: net.Conn, file: [u8]) {
-  var head = List<u8>()
-  while not head.contains("\r\n\r\n") {
-    if Net.read(client, edit head, 4096) is not :ok(_) { return }
-  }
-
+  head = read_head(client) else return
   rest = head.utf8()?.cut_text("bytes=").1 else panic("no range was asked for")
   (first, end) = parse_span(rest.cut('\r').0)
   client.add("HTTP/1.1 206 OK\r\nconnection: close\r\ncontent-length: {end - first}\r\n")
@@ -91,4 +87,27 @@ fn drip(client: net.Conn, file: [u8]) {
     if tasks.sleep(20s) is not :woke { return }
     client.add(file[at..=at])
   }
+}
+
+pub const unending_address = "http://127.0.0.1:8201"
+
+// Answers any request at `unending_address` with the start of a huge body, and then waits.
+pub fn serve_unending(start: [u8]) {
+  listener = net.listen("127.0.0.1", 8201) catch e { panic("can't listen: {e}") }
+  tasks.workers(() => listener.next_client(), client => send_start(client, start) catch _ {})
+}
+
+fn send_start(client: net.Conn, start: [u8]) {
+  _ = read_head(client) else return
+  client.add(concat(["HTTP/1.1 200 OK\r\ncontent-length: 600000000\r\n\r\n", start]))
+  _ = tasks.sleep(1m)
+}
+
+fn read_head(client: net.Conn) -> List<u8>? {
+  var head = List<u8>()
+  while not head.contains("\r\n\r\n") {
+    if Net.read(client, edit head, 4096) is not :ok(_) { return none }
+  }
+
+  head
 }

@@ -3,7 +3,9 @@ import server/scenarios {
   CommandResult, Peers, check_all_or_nothing, peer_address, read_file, read_file_bytes, run_command,
   set_peer, write_file, check_concurrent, start_command, wait, main_host, set_disk_fault,
 }
-import ./fake_servers { Manner, Servers, dripping_address, serve_drips }
+import ./fake_servers {
+  Manner, Servers, dripping_address, serve_drips, serve_unending, unending_address,
+}
 import ./model
 import ./samples { Letter, SmallBlockSize, list_of, spell }
 
@@ -131,6 +133,18 @@ test "a bad list leaves the old file" {
     Peers.list = block_list.BlockList { ..list_of(today, 4), sha256: [0; 32] }.encode()
     expect_refusal(update_with(""), 1, "the list's blocks don't match its own checksum")
   })
+}
+
+// The list's address gives these bytes, and says that 600 MB are to come.
+fn expect_refusal_from_start(start: [u8], reason: Str) {
+  scenarios.run(main, autostart: false, beside: () => serve_unending(start), () => {
+    write_file("file", yesterday)
+    expect_refusal(run_command("update {unending_address}/file file"), 1, reason)
+  })
+}
+
+test "a huge response that isn't a list is refused without waiting for its end" {
+  expect_refusal_from_start(each(today, "\n").repeat(100), "it doesn't begin with 'blockfetch 1'")
 }
 
 test "a range of another edition leaves the old file" {
