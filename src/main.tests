@@ -135,16 +135,36 @@ test "a bad list leaves the old file" {
   })
 }
 
-// The list's address gives these bytes, and says that 600 MB are to come.
+// The list's address gives these bytes, says that 600 MB are to come, and falls silent. The update
+// has to fail long before that silence would end it.
 fn expect_refusal_from_start(start: [u8], reason: Str) {
   scenarios.run(main, autostart: false, beside: () => serve_unending(start), () => {
     write_file("file", yesterday)
+    began = Clock.monotonic()
     expect_refusal(run_command("update {unending_address}/file file"), 1, reason)
+    expect Clock.monotonic() - began < 5s
   })
 }
 
 test "a huge response that isn't a list is refused without waiting for its end" {
   expect_refusal_from_start(each(today, "\n").repeat(100), "it doesn't begin with 'blockfetch 1'")
+}
+
+type Filler = block_lines | blank_lines | digits | other(first: u8, rest: List<u8>)
+
+test "no list is read much past the point where it goes wrong" (cut: u16, filler: Filler) {
+  list = list_of(today, 4).encode()
+  repeated = match filler {
+    :block_lines => concat([list.last_bytes(82)])
+    :blank_lines => concat(["\n"])
+    :digits => concat(["0"])
+    :other(first, rest) => concat([[first], rest])
+  }
+
+  // Today's list has under 1,000 bytes, so no list begins like this.
+  var start = copy list.bytes[..Int(cut) % (list.size + 1)]
+  while start.size < 2000 { start.extend(repeated) }
+  expect_refusal_from_start(start, "can't get the block list")
 }
 
 test "a range of another edition leaves the old file" {
