@@ -2,6 +2,7 @@
 // the file.
 import codec
 import sha256
+import streams
 import ./rolling
 
 // These two limits are part of the format. They bound the memory that a list can ask for.
@@ -10,8 +11,9 @@ pub const max_blocks = 1 << 23
 
 const first_line = "blockfetch 1"
 
-// The longest header is under 200 bytes, and each block's line has 83 if it ends in CR LF.
-pub const max_text_size = 200 + 83 * max_blocks
+// A block's line is the longest, and has this many bytes if it ends in CR LF.
+const max_line_size = 83
+pub const max_text_size = (4 + max_blocks) * max_line_size
 
 pub type BlockSize = Int where 1 <= it <= max_block_size
 pub type Digest = [u8; 32]
@@ -83,33 +85,51 @@ pub InvalidList is Shown {
   }
 }
 
-pub fn decode(bytes: [u8]) -> BlockList fails InvalidList {
-  lines = (bytes.utf8() else fail InvalidList.not_a_list).lines()
-  if lines.first() != first_line { fail InvalidList.not_a_list }
+// Reads a list as `source` gives its pieces. It stops at the first line that's wrong, since what
+// follows could be huge.
+pub fn decode<E>(source: fn() -> List<u8>? fails E) -> BlockList fails E | InvalidList {
+  var lines = streams.LineReader.new_fail_fast(max_line_size)
+  if next_header(edit lines, source) != first_line { fail InvalidList.not_a_list }
 
-  length = parse_size(lines, 1, "length ") else fail InvalidList.bad_line(2)
-  any_size = parse_size(lines, 2, "block-size ") else fail InvalidList.bad_line(3)
+  length = parse_size(next_header(edit lines, source), "length ") else fail InvalidList.bad_line(2)
+  any_size =
+    parse_size(next_header(edit lines, source), "block-size ") else fail InvalidList.bad_line(3)
   block_size = BlockSize.of(any_size) else fail InvalidList.bad_line(3)
-  hex = header(lines, 3, "sha256 ") else fail InvalidList.bad_line(4)
+  last_header = next_header(edit lines, source)
+  hex = last_header.strip_prefix("sha256 ") else fail InvalidList.bad_line(4)
   digest = parse_digest(hex) else fail InvalidList.bad_line(4)
-  if length.ceil_div(block_size) > max_blocks { fail InvalidList.too_many_blocks }
+  block_count = length.ceil_div(block_size)
+  if block_count > max_blocks { fail InvalidList.too_many_blocks }
 
   var blocks = List<Checksums>()
-  for at in 4..lines.size {
-    blocks.push(parse_checksums(lines[at]) else fail InvalidList.bad_line(at + 1))
+  while next_line(edit lines, source) {
+    block = parse_checksums(lines.line()) else fail InvalidList.bad_line(lines.number)
+    if blocks.size == block_count { fail InvalidList.wrong_block_count }
+    blocks.push(block)
   }
 
-  if blocks.size != length.ceil_div(block_size) { fail InvalidList.wrong_block_count }
+  if blocks.size != block_count { fail InvalidList.wrong_block_count }
   BlockList { length, block_size, sha256: digest, blocks }
 }
 
-fn header(lines: [Str], at: Int, name: Str) -> Str? { (try lines.get(at)).strip_prefix(name) }
-
-fn parse_size(lines: [Str], at: Int, name: Str) -> Size? {
-  Size.of(try (try header(lines, at, name)).parse_digits(10))
+fn next_line<E>(edit lines: streams.LineReader, source: fn() -> List<u8>? fails E) -> Bool
+    fails E | InvalidList {
+  lines.next(() => source()) catch streams.LineTooLong(long) {
+    fail if long.number == 1 { InvalidList.not_a_list } else { InvalidList.bad_line(long.number) }
+  }
 }
 
-fn parse_checksums(line: Str) -> Checksums? {
+// A line that's missing is as wrong as a blank one.
+fn next_header<E>(edit lines: streams.LineReader, source: fn() -> List<u8>? fails E) -> Text
+    fails E | InvalidList {
+  if next_line(edit lines, source) { lines.line().utf8_lossy() } else { "" }
+}
+
+fn parse_size(line: Str, name: Str) -> Size? {
+  Size.of(try (try line.strip_prefix(name)).parse_digits(10))
+}
+
+fn parse_checksums(line: [u8]) -> Checksums? {
   (rolling_hex, digest_hex) = line.cut(' ')
   if rolling_hex.size != 16 { return none }
   Checksums {
@@ -118,7 +138,7 @@ fn parse_checksums(line: Str) -> Checksums? {
   }
 }
 
-fn parse_digest(hex: Str) -> Digest? {
+fn parse_digest(hex: [u8]) -> Digest? {
   bytes = try codec.from_hex(hex)
   if bytes.size != 32 { return none }
   var digest: Digest = [0; 32]

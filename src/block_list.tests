@@ -11,41 +11,52 @@ const sample = """
 
   """
 
+fn decode_all(bytes: [u8], piece_size: Int = 1000) -> BlockList {
+  var pieces = bytes.chunks(piece_size).map(piece => concat([piece])).reversed()
+  decode(() => pieces.pop())
+}
+
 test "the format is as README.md gives it" {
   list = list_of("abcde", 3)
   expect list.encode() == sample
-  expect decode(sample.replace("\n", "\r\n")) == list
+  expect decode_all(sample.replace("\n", "\r\n")) == list
   expect [list.offset_of(0), list.offset_of(1), list.offset_of(2)] == [0, 3, 5]
   expect [list.size_of(0), list.size_of(1)] == [3, 2]
 }
 
 test "a list reads back" (file: List<u8>, block_size: SmallBlockSize) {
   list = list_of(file, block_size)
-  expect decode(list.encode()) == list
+  expect decode_all(list.encode()) == list
+}
+
+test "a list may arrive in pieces of any size" {
+  text = each(sample, sample.replace("\n", "\r\n"), sample.trim_end())
+  for piece_size in 1..=text.size { expect decode_all(text, piece_size) == list_of("abcde", 3) }
 }
 
 test "an invalid list is refused with the reason" {
-  expect decode("") fails :not_a_list
-  expect decode([0xff]) fails :not_a_list
-  expect decode(sample.replace("blockfetch 1", "blockfetch 2")) fails :not_a_list
-  expect decode(sample.replace("length 5", "length -5")) fails :bad_line(2)
-  expect decode(sample.replace("length 5", "length 9223372036854775807")) fails :bad_line(2)
-  expect decode(sample.replace("size 3", "size 0")) fails :bad_line(3)
-  expect decode(sample.replace("size 3", "size 16777217")) fails :bad_line(3)
-  expect decode(sample.replace("sha256 ", "sha256 00")) fails :bad_line(4)
-  expect decode(sample + "more\n") fails :bad_line(7)
-  expect decode(sample.replace("length 5", "length 3")) fails :wrong_block_count
-  expect decode(sample.replace("length 5", "length 7")) fails :wrong_block_count
-  expect decode(sample.replace("length 5", "length 72057594037927935")) fails :too_many_blocks
+  expect decode_all("") fails :not_a_list
+  expect decode_all([0xff]) fails :not_a_list
+  expect decode_all(sample.replace("blockfetch 1", "blockfetch 2")) fails :not_a_list
+  expect decode_all(sample.replace("length 5", "length -5")) fails :bad_line(2)
+  expect decode_all(sample.replace("length 5", "length 9223372036854775807")) fails :bad_line(2)
+  expect decode_all(sample.replace("size 3", "size 0")) fails :bad_line(3)
+  expect decode_all(sample.replace("size 3", "size 16777217")) fails :bad_line(3)
+  expect decode_all(sample.replace("sha256 ", "sha256 00")) fails :bad_line(4)
+  expect decode_all(sample + "more\n") fails :bad_line(7)
+  expect decode_all(sample + "more".repeat(100)) fails :bad_line(7)
+  expect decode_all(sample.replace("length 5", "length 3")) fails :wrong_block_count
+  expect decode_all(sample.replace("length 5", "length 7")) fails :wrong_block_count
+  expect decode_all(sample.replace("length 5", "length 72057594037927935")) fails :too_many_blocks
 }
 
 test "a list that's cut short is refused" {
   // Only the last newline can be lost without harm.
-  for size in 0..sample.size - 1 { expect decode(sample.bytes[..size]) fails _ }
+  for size in 0..sample.size - 1 { expect decode_all(sample.bytes[..size]) fails _ }
 }
 
 test "a damaged list never panics" (position: u8, byte: u8) {
   var damaged = copy sample.bytes
   damaged[Int(position) % damaged.size] = byte
-  _ = decode(damaged) catch _ {}
+  _ = decode_all(damaged) catch _ {}
 }

@@ -54,9 +54,16 @@ fn Client.try_list(self, address: Url) -> BlockList fails Fault {
     allow_close_delimited: true,  // A list that's cut short doesn't decode.
   }
 
-  var call = @open(address, request), text = List<u8>(), piece = List<u8>()
-  while (call.next(edit piece) catch e { fail fault_of(e) }) { text.extend(piece) }
-  block_list.decode(text) catch e { fail Fault { reason: "{e}" } }
+  var call = @open(address, request)
+  block_list.decode(() => next_piece(edit call)) catch block_list.InvalidList(e) {
+    fail Fault { reason: "{e}" }
+  }
+}
+
+fn next_piece(edit call: web.Call) -> List<u8>? fails Fault {
+  var piece = List<u8>()
+  has_more = call.next(edit piece) catch e { fail fault_of(e) }
+  if has_more { piece } else { none }
 }
 
 // A range of the file as it arrives. The first `used` bytes of `arrived` have been read.
