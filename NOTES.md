@@ -5,12 +5,26 @@
   and an `index` command writes it. A publisher with a format of its own would need another reader.
 - **What makes two ranges the same edition?** Here the list alone defines the edition: a block belongs
   to it if it has the SHA-256 that the list gives for its place. ETags and dates aren't used, since
-  mirrors don't agree on them. So a stale mirror may supply a block that's the same in both editions.
+  mirrors don't agree on them. So a stale mirror may supply a block that's the same in both editions,
+  unless it says that its file has another length.
+- **Should a list that's older than its file be noticed?** Here it isn't, if nothing has to be downloaded.
+  If the publisher forgets `index`, an office that has yesterday's file is told that all of it was reused.
+  Asking the publisher for the file's length would often show that.
 - **May the list come from a mirror?** Here it may not, because a stale mirror would silently take the
   office back to an older file. If the publisher's list can't be fetched, or is redirected to a mirror,
   the update fails. An office that trusts a mirror's list can name it by `--list`.
-- **When is a slow server a bad one?** The spec doesn't say. Here it's passed over below about 1 KiB a
-  second. One that's only a little faster is kept, even if a mirror would be much quicker.
+- **When is a slow server a bad one?** The spec doesn't say. Here it's passed over by the time limit
+  below, which means under 33 bytes a second in blocks of 4 KiB, and under 530 in the blocks of a 5 GiB
+  file. One that's a little faster is kept, even if a mirror would be much quicker. The list, an only
+  server and a last try have no limit, so a server that drips its bytes can hold an update up for days.
+  The alternative is a deadline for the whole update.
+- **Should a server that ignores ranges be used?** Here it's used only for a range at the file's start,
+  so an update can fail though such a mirror has the piece. Using it would download all that comes before.
+- **Should a retry bypass caches?** Here only the list is asked for with `no-cache`. So behind a cache
+  that holds yesterday's file, updates fail until it expires, unless a mirror has the blocks.
+- **Should two updates at once take turns?** Here the last to finish wins, even if its edition is older.
+- **Should `index` refuse to overwrite a file that isn't a list?** Here it overwrites it, as `cp` would,
+  so swapping its two operands destroys the data file.
 
 ## Rules that must always hold
 1. My old file stays untouched until the new one has the length and checksum that the publisher gave.
@@ -32,13 +46,16 @@
   for each KiB in the block. Its last try may take as long as it needs.
 - If the publisher replaces the file during an update, and no mirror has the blocks still needed, the
   update fails. A failed update keeps nothing, and the next one starts from the new list.
-- A server that answers a range request with the whole file is used only for a range at the file's start.
+- A response that has only the start of a range is a fault, but its whole blocks are kept. So a server
+  that never sends a whole block at once is of no use.
 - Redirects are followed, up to five, but only to servers that the command line names, and for the list
-  only to the server of the URL or of `--list`. No proxy is used.
+  only to the server of the URL or of `--list`. The scheme and port have to match too, so give the https
+  address of a site that redirects to it. No proxy is used.
+- A list is refused at its first wrong line, and the rest isn't fetched.
 - A short last block is only looked for at the old file's end, at its own offset, and after the block
   before it. Otherwise it's downloaded.
 - A block is downloaded once its rolling checksum has matched the wrong bytes 16 times in the old file.
 - If a block of the old file changes between being found and being copied, the update fails.
-- The file is rewritten even if it was up to date, and keeps its permissions. Of two updates at once,
-  the last to finish wins.
+- The file is rewritten even if it was up to date, and keeps its permissions.
+- If the report can't be printed, the exit code is 101, though the file has been updated.
 - Ctrl-C, SIGTERM and SIGHUP remove the unfinished copy. After a kill, the next update removes it.
