@@ -49,6 +49,22 @@ test "index refuses what it can't do" {
   })
 }
 
+const prices = "id,price\n1,10\n2,25\n"
+const not_overwritten = "blockfetch: won't overwrite a file that isn't a block list\n"
+
+test "index with its operands swapped leaves the data file" {
+  with_tool(() => {
+    write_file("prices.csv", prices)
+    write_file("prices.blocks", list_of(prices, 4096).encode())
+    expect run_command("index prices.blocks prices.csv")
+      == CommandResult { exit_code: 2, stderr: not_overwritten }
+    expect read_file("prices.csv") == prices
+
+    expect run_command("index prices.csv prices.blocks --block-size 8") == CommandResult {}
+    expect read_file("prices.blocks") == list_of(prices, 8).encode()
+  })
+}
+
 test "whatever fails, the list is the old one or the new one" {
   with_tool(() => {
     write_file("file", "abcde")
