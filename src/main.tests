@@ -65,6 +65,55 @@ test "index with its operands swapped leaves the data file" {
   })
 }
 
+// Indexes a file to a place that holds these bytes. Returns whether they were replaced.
+fn index_over(contents: [u8]) -> Bool {
+  write_file("prices.csv", prices)
+  write_file("list", contents)
+  outcome = run_command("index prices.csv list")
+  if outcome == CommandResult {} {
+    expect read_file("list") == list_of(prices, 4096).encode()
+    return true
+  }
+
+  expect outcome == CommandResult { exit_code: 2, stderr: not_overwritten }
+  expect read_file_bytes("list") == contents
+  false
+}
+
+test "an empty file or a damaged list is replaced, and a near miss isn't" {
+  with_tool(() => {
+    for contents in ["", "blockfetch 1", "blockfetch 1\nleng", "blockfetch 1\r\nlength 19\r\n"] {
+      expect index_over(contents)
+    }
+
+    for contents in ["blockfetch 10 is the name of this shelf\n", "\nblockfetch 1\n", "block"] {
+      expect not index_over(contents)
+    }
+  })
+}
+
+type Fragment = heading | cut_heading(size: u8) | lf | cr | other(bytes: List<u8>)
+
+test "index replaces a file just if it's empty or its first line is a list's" (
+  fragments: List<Fragment>,
+) {
+  var contents = List<u8>()
+  for fragment in fragments {
+    match fragment {
+      :heading => contents.extend("blockfetch 1")
+      :cut_heading(size) => contents.extend("blockfetch 1".first_bytes(Int(size) % 12))
+      :lf => contents.push('\n')
+      :cr => contents.push('\r')
+      :other(bytes) => contents.extend(bytes)
+    }
+  }
+
+  is_list = contents.utf8_lossy().lines().first() == "blockfetch 1"
+  with_tool(() => {
+    expect index_over(contents) == (contents.is_empty() or is_list)
+  })
+}
+
 test "whatever fails, the list is the old one or the new one" {
   with_tool(() => {
     write_file("file", "abcde")

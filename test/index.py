@@ -1,0 +1,47 @@
+#!/usr/bin/env python3
+# Runs the built program's index command with each kind of LIST that a simulated disk doesn't have.
+import os
+import subprocess
+
+from harness import PROGRAM, read, write
+
+PRICES = b"id,price\n1,10\n2,25\n"
+DIGEST = b"75502002f6b23adf311ebf37991d13915257ff9d67e6423e5e230c4298aa4813"
+LIST = b"blockfetch 1\nlength 19\nblock-size 4096\nsha256 %s\nd587adef18a793b5 %s\n" % (DIGEST, DIGEST)
+write("prices.csv", PRICES)
+
+
+def shell(arguments):
+    return subprocess.run(["sh", "-c", f'"$0" index {arguments}', PROGRAM], capture_output=True, timeout=60)
+
+
+# Standard output may be a pipe.
+outcome = shell("prices.csv /dev/stdout")
+assert (outcome.returncode, outcome.stdout) == (0, LIST), outcome
+
+assert shell("prices.csv prices.blocks --block-size 8").returncode == 0
+DIGEST = b"6be7c92f27f6807dd82ea56919fe66d464f249ca5a72d72b87a2d98e79e66127"
+assert shell("prices.blocks /dev/stdout").stdout == (
+    b"blockfetch 1\nlength 354\nblock-size 4096\nsha256 %s\n2e0ec2fc15745aa8 %s\n" % (DIGEST, DIGEST)
+)
+
+# A standard stream may be added to a file, which keeps what it had.
+for stream in ["/dev/stdout >>", "/dev/fd/1 >>", "/dev/.//stdout >>", "/dev/stderr 2>>", "/dev/fd/2 2>>"]:
+    write("log", b"earlier\n")
+    outcome = shell(f"prices.csv {stream} log")
+    assert outcome.returncode == 0 and read("log") == b"earlier\n" + LIST, outcome
+
+# By any other name, a file that isn't a list is left as it is.
+os.symlink("log", "link")
+os.mkdir("dev")
+os.symlink("../log", "dev/stdout")
+for name in ["link", "dev/stdout", "log >> log", "/dev/fd/3 3>> log", "/dev/stdin < log"]:
+    write("log", b"earlier\n")
+    outcome = shell(f"prices.csv {name}")
+    assert outcome.returncode == 2 and b"won't overwrite" in outcome.stderr, outcome
+    assert read("log") == b"earlier\n"
+
+# A named pipe isn't read to see what it holds, which would wait for ever.
+os.mkfifo("pipe")
+outcome = shell("prices.csv pipe")
+assert outcome.returncode == 3 and b"it's a pipe" in outcome.stderr, outcome
