@@ -23,8 +23,6 @@
 - **Should a retry bypass caches?** Here only the list is asked for with `no-cache`. So behind a cache
   that holds yesterday's file, updates fail until it expires, unless a mirror has the blocks.
 - **Should two updates at once take turns?** Here the last to finish wins, even if its edition is older.
-- **Should `index` refuse to overwrite a file that isn't a list?** Here it overwrites it, as `cp` would,
-  so swapping its two operands destroys the data file.
 
 ## Rules that must always hold
 1. My old file stays untouched until the new one has the length and checksum that the publisher gave.
@@ -34,8 +32,11 @@
    gap between two missing ranges.
 5. One bad server doesn't stop my update if a mirror has the piece.
 6. The reused and downloaded bytes that I'm told of add up to the new file's length.
+7. `index` never destroys a file that isn't a list.
 
 ## Other rules that a user would notice
+- `index` writes to standard output or standard error, by its name in /dev, whatever file that's
+  redirected to. It doesn't write to a named pipe, or over a file that it may not read.
 - The report counts bytes of the new file. A joined gap counts as downloaded, and the list and any
   bad bytes that were thrown away don't count.
 - The publisher is asked first. After a fault, the next server is asked for the rest of the range, and

@@ -72,6 +72,15 @@ pub fn BlockList.encode(self) -> Text {
   text
 }
 
+// How much of a file `has_first_line` needs: the line, and a CR LF.
+pub const first_line_size = first_line.size + 2
+
+// Whether a file that starts with these bytes is a list, even a damaged one.
+pub fn has_first_line(start: [u8]) -> Bool {
+  rest = start.strip_prefix(first_line) else return false
+  rest.is_empty() or rest.starts_with("\n") or rest.starts_with("\r\n")
+}
+
 pub type InvalidList = not_a_list | bad_line(Int) | too_many_blocks | wrong_block_count
 
 pub InvalidList is Shown {

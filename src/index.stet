@@ -1,9 +1,10 @@
-// The publisher's side: makes the block list for a file.
+// The publisher's side: writes the block list for a file.
 import io
 import sha256
 import ./block_list { BlockList, BlockSize, Checksums }
 
 pub type TooManyBlocks {}
+pub type NotAList {}
 
 // Small blocks make the list long, and large ones make each change costly. The square root of the
 // length balances the two.
@@ -13,8 +14,41 @@ fn default_block_size(length: Size) -> BlockSize {
   size
 }
 
+// Writes the list of the file at `path` to `list`, unless that would destroy something else.
+pub fn write_list(path: Path, list: Path, chosen_block_size: BlockSize?) {
+  claim never uses files except [files.read, io.save]
+  claim before io.save(target, _, _) {
+    target == list and last refuse_other_file(target) returned _
+  }
+
+  refuse_other_file(list)
+  text = make_list(path, chosen_block_size).encode()
+
+  // That can take minutes, in which a file may have been put there.
+  refuse_other_file(list)
+  io.save(list, text)
+}
+
+// Fails if there's an ordinary file at `path` that's neither empty nor a list.
+fn refuse_other_file(path: Path) fails NotAList | io.Error {
+  if is_standard_stream(path.display()) { return }
+  stat = io.stat(path) else return
+  if stat.kind is not :file or stat.size == 0 { return }
+
+  var start = List.filled(block_list.first_line_size, u8(0))
+  count = io.open(path).read_at(0, edit start)
+  if not block_list.has_first_line(start[..count]) { fail NotAList {} }
+}
+
+// A save to one of these adds to the stream, so a file that it's redirected to isn't replaced. The
+// file behind any other descriptor, such as /dev/fd/3, would be.
+fn is_standard_stream(path: Str) -> Bool {
+  names = path.split('/').filter(name => name != "" and name != ".")
+  path.starts_with("/") and names is ["dev", "stdout" | "stderr"] | ["dev", "fd", "1" | "2"]
+}
+
 // Fails if the file changes meanwhile, since the list would then describe no edition at all.
-pub fn make_list(path: Path, chosen_block_size: BlockSize?) -> BlockList {
+fn make_list(path: Path, chosen_block_size: BlockSize?) -> BlockList {
   file = io.open(path)
   file.fail_if_changed(() => {
     length = file.size()

@@ -114,14 +114,18 @@ fn run_update(job: update.Job) -> u8 {
 }
 
 fn run_index(file: Path, list: Path, options: IndexOptions) -> u8 {
+  claim never uses files except [files.read, index.write_list]
+
   {
     if io.is_same_file(file, list) {
       return io.report(wrong_usage, "blockfetch: the list would overwrite the file")
     }
 
-    io.save(list, index.make_list(file, options.block_size).encode())
+    index.write_list(file, list, options.block_size)
   } catch e {
     return match e {
+      index.NotAList(_) =>
+        io.report(wrong_usage, "blockfetch: won't overwrite a file that isn't a block list")
       index.TooManyBlocks(_) =>
         io.report(wrong_usage, "blockfetch: too many blocks, so choose a larger --block-size")
       io.Error(reason) => io.report(file_failed, "blockfetch: {reason}")
