@@ -7,12 +7,14 @@ import ./samples { list_of }
 // A way to answer a range request.
 pub type Manner = honest | ignores_ranges | wrong_range | no_content_range | ends_early
 
-// `requests` has a line such as "publisher 4-7" for each range that was asked for.
+// `requests` has a line such as "publisher 4-7" for each range that was asked for, and
+// `length_requests` has the server's name for each time that the file's length was.
 pub shared data Servers {
   list: Text = "",
   files: Map<Text, List<u8>> = Map(),
   manners: Map<Text, Manner> = Map(),
   requests: List<Text> = [],
+  length_requests: List<Text> = [],
 }
 
 pub Servers is Peers {
@@ -27,6 +29,11 @@ pub Servers is Peers {
         @requests.push("{request.peer} {span}")
         file = @files.get(request.peer) else return FakeResponse { status: 404 }
         send_range(file, span, @manners.get(request.peer) else :honest)
+      }
+      ["HEAD", "file"] => {
+        @length_requests.push(request.peer)
+        file = @files.get(request.peer) else return FakeResponse { status: 404 }
+        FakeResponse { binary_body: copy file }
       }
       ["GET", "moved"] => FakeResponse {
         status: 302,

@@ -181,6 +181,26 @@ test "a file that's up to date needs no download" {
   })
 }
 
+fn out_of_date(listed: Int, stated: Int) -> CommandResult {
+  CommandResult {
+    exit_code: 1,
+    stderr: "blockfetch: the list is out of date: "
+      + "it's for a file of {listed} bytes, and the publisher's has {stated}\n",
+  }
+}
+
+test "a publisher who forgot to index a longer file is noticed" {
+  with_tool(() => {
+    file = "x".repeat(40_000)
+    write_file("file", file)
+    publish(file, 4096)
+    Peers.files["publisher"] = concat([file, "y".repeat(5000)])
+    expect update_with("") == out_of_date(40_000, 45_000)
+    expect read_file("file") == file
+    expect Peers.length_requests == ["publisher"] and Peers.requests == []
+  })
+}
+
 test "the first update downloads the whole file, even an empty one" {
   with_tool(() => {
     file = each(today, "")
