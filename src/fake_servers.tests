@@ -7,12 +7,31 @@ import ./samples { list_of }
 // A way to answer a range request.
 pub type Manner = honest | ignores_ranges | wrong_range | no_content_range | ends_early
 
+// A way to answer a request for the file's length, and whether that's the server's own fresh word.
+pub table LengthManner | counts: Bool {
+  direct               | true
+  moved                | true   // to another path of its own
+  through_cache        | true   // which has just asked the server
+  from_cache           | false  // which hasn't, though it was told to
+  moved_to_mirror      | false
+  moved_to_guest       | false  // a mirror on the same server
+  no_length            | false
+  compressed           | false
+  error_page           | false
+  hangs_up             | false
+  never                | false
+}
+
 // `requests` has a line such as "publisher 4-7" for each range that was asked for, and
-// `length_requests` has the server's name for each time that the file's length was.
+// `length_requests` has the server's name for each time that the file's length was. `cached` has
+// what a cache in front of a server gives in its place, unless it's asked for a fresh copy.
 pub shared data Servers {
   list: Text = "",
   files: Map<Text, List<u8>> = Map(),
   manners: Map<Text, Manner> = Map(),
+  length_manner: LengthManner = :direct,
+  mirror_address: Text = "",
+  cached: Map<Text, List<u8>> = Map(),
   requests: List<Text> = [],
   length_requests: List<Text> = [],
 }
@@ -30,17 +49,42 @@ pub Servers is Peers {
         file = @files.get(request.peer) else return FakeResponse { status: 404 }
         send_range(file, span, @manners.get(request.peer) else :honest)
       }
-      ["HEAD", "file"] => {
-        @length_requests.push(request.peer)
-        file = @files.get(request.peer) else return FakeResponse { status: 404 }
-        FakeResponse { binary_body: copy file }
+      ["HEAD", name] => {
+        if name == "file" { @length_requests.push(request.peer) }
+        file = @file_for(request) else return FakeResponse { status: 404 }
+        is_first = request.peer == "publisher" and name == "file"
+        send_length(file, if is_first { @length_manner } else { :direct }, @mirror_address)
       }
-      ["GET", "moved"] => FakeResponse {
-        status: 302,
-        headers: [("location", request.query.get("to") else "")],
-      }
+      ["GET", "moved"] => redirect(request.query.get("to") else "")
       else => FakeResponse { status: 404 }
     }
+  }
+}
+
+fn Servers.file_for(self, request: PeerRequest) -> List<u8>? {
+  if request.header("cache-control") != "no-cache" and @cached.get(request.peer) is some(file) {
+    return file
+  }
+
+  copy @files.get(request.peer)
+}
+
+fn redirect(to: Str) -> FakeResponse { FakeResponse { status: 302, headers: [("location", to)] } }
+
+fn send_length(file: [u8], manner: LengthManner, mirror_address: Str) -> FakeResponse {
+  whole = FakeResponse { binary_body: copy file }
+  match manner {
+    :direct => whole
+    :moved => redirect("/latest")
+    :through_cache => FakeResponse { ..whole, headers: [("age", "0")] }
+    :from_cache => FakeResponse { ..whole, headers: [("age", "600")] }
+    :moved_to_mirror => redirect(mirror_address)
+    :moved_to_guest => redirect("/guest")
+    :no_length => FakeResponse { ..whole, headers: [("transfer-encoding", "chunked")] }
+    :compressed => FakeResponse { ..whole, headers: [("content-encoding", "gzip")] }
+    :error_page => FakeResponse { ..whole, status: 503 }
+    :hangs_up => FakeResponse { status: 0 }
+    :never => FakeResponse { ..whole, delay_ms: 3_600_000 }
   }
 }
 

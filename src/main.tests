@@ -4,7 +4,7 @@ import server/scenarios {
   set_peer, write_file, check_concurrent, start_command, wait, main_host, set_disk_fault,
 }
 import ./fake_servers {
-  Manner, Servers, dripping_address, serve_drips, serve_unending, unending_address,
+  LengthManner, Manner, Servers, dripping_address, serve_drips, serve_unending, unending_address,
 }
 import ./model
 import ./samples { Letter, SmallBlockSize, list_of, spell }
@@ -454,8 +454,8 @@ type Holding = intact | damaged(positions: List<u8>) | longer | shorter | gone
 data DrawnServer { holds: Holding, manner: Manner }
 type DrawnMirrors = List<DrawnServer> where it.size <= 3
 
-fn DrawnServer.set_up(self, name: Str, new_bytes: [u8]) -> model.Server {
-  file: List<u8>? = match @holds {
+fn Holding.file(self, new_bytes: [u8]) -> List<u8>? {
+  match self {
     :intact => copy new_bytes
     :damaged(positions) => List.filled_by(new_bytes.size, at => {
       if positions.any(position => Int(position) % new_bytes.size == at) {
@@ -468,7 +468,10 @@ fn DrawnServer.set_up(self, name: Str, new_bytes: [u8]) -> model.Server {
     :shorter => copy new_bytes[..new_bytes.size / 2]
     :gone => none
   }
+}
 
+fn DrawnServer.set_up(self, name: Str, new_bytes: [u8]) -> model.Server {
+  file = @holds.file(new_bytes)
   if file is some(bytes) { Peers.files[name] = bytes } else { _ = Peers.files.swap_remove(name) }
   Peers.manners[name] = @manner
   model.Server { name, file, manner: @manner }
@@ -486,6 +489,7 @@ fn check_update(
   write_file("file", old_bytes)
   publish(new_bytes, block_size)
   Peers.requests = []
+  Peers.length_requests = []
   var servers = List<model.Server>(), options = "--join-gap {join_gap}"
   for at, server in drawn {
     name = if at == 0 { "publisher" } else { "mirror{at}" }
@@ -497,6 +501,13 @@ fn check_update(
   expected = model.download(ranges, servers, new_bytes, block_size)
   outcome = update_with(options)
   expect Peers.requests == expected.requests
+  expect Peers.length_requests == if ranges.is_empty() { ["publisher"] } else { [] }
+  if ranges.is_empty() and servers[0].file is some(file) and file.size != new_bytes.size {
+    expect outcome == out_of_date(new_bytes.size, file.size)
+    expect read_file_bytes("file") == old_bytes
+    return false
+  }
+
   expect outcome.stderr.count("\n") == expected.faults + Int(expected.stuck_at is not none)
   if expected.stuck_at is some(offset) {
     expect outcome.exit_code == 1 and outcome.stdout == ""
@@ -572,8 +583,13 @@ test "one good server is enough, wherever it is among the others" (
   (old_bytes, new_bytes) = two_editions(changes)
   var servers: List<DrawnServer> = copy others
   servers.insert(Int(position) % (others.size + 1), good_server)
+
+  // With nothing to download, a publisher's file of another length shows that the list is stale.
+  is_stale = model.missing_ranges(old_bytes, new_bytes, block_size, join_gap).is_empty()
+    and servers[0].holds.file(new_bytes) is some(file)
+    and file.size != new_bytes.size
   with_tool(() => {
-    expect check_update(old_bytes, new_bytes, block_size, join_gap, servers)
+    expect check_update(old_bytes, new_bytes, block_size, join_gap, servers) != is_stale
   })
 }
 
@@ -596,6 +612,39 @@ test "servers that each lack some blocks make up for each other" (
 
   with_tool(() => {
     expect check_update(old_bytes, new_bytes, block_size, join_gap, servers)
+  })
+}
+
+test "only the publisher's own fresh length makes a list out of date" (
+  published: Holding,
+  mirrored: Holding,
+  cached: Holding,
+  list_is_at_mirror: Bool,
+) {
+  with_tool(() => {
+    publish(today)
+    _ = DrawnServer { holds: published, manner: :honest }.set_up("publisher", today)
+    _ = DrawnServer { holds: mirrored, manner: :honest }.set_up("mirror", today)
+    if cached.file(today) is some(file) { Peers.cached["publisher"] = file }
+
+    Peers.mirror_address = "{peer_address("mirror")}/file"
+    var options = "--mirror {Peers.mirror_address} --mirror {peer_address("publisher")}/guest"
+    if list_is_at_mirror and mirrored is :intact {
+      options.add(" --list {Peers.mirror_address}.blocks")
+    }
+
+    for manner in LengthManner.all {
+      write_file("file", "?{today}")  // It has all of today's blocks, but isn't today's file.
+      Peers.length_manner = manner
+      Peers.length_requests = []
+      outcome = update_with(options)
+      expect Peers.length_requests == ["publisher"] and Peers.requests == []
+      if manner.counts and published.file(today) is some(file) and file.size != today.size {
+        expect outcome == out_of_date(today.size, file.size) and read_file("file") == "?{today}"
+      } else {
+        expect outcome == CommandResult { stdout: report(30, 0) } and read_file("file") == today
+      }
+    }
   })
 }
 

@@ -19,6 +19,11 @@ class Server(http.server.BaseHTTPRequestHandler):
     protocol_version = "HTTP/1.1"
     disable_nagle_algorithm = True
 
+    def do_HEAD(self):
+        self.send_response(200)
+        self.send_header("Content-Length", str(os.path.getsize(f"site/{self.path.split('/')[2]}")))
+        self.end_headers()
+
     def do_GET(self):
         connections.add(self.client_address)
         _, manner, name = self.path.split("/")

@@ -52,6 +52,13 @@ resume.set()
 assert process.communicate() == ("", "blockfetch: the old file changed during the update\n")
 assert process.returncode == 3 and read("office/data") == bytes(MB)
 
+# A forgotten index is noticed, even if the new file is far too large to fetch.
+publish(old, old)
+os.truncate("site/data", 1 << 40)
+process = start_update("good")
+out, err = process.communicate()
+assert process.returncode == 1 and out == "" and f"{MB} bytes, and the publisher's has {1 << 40}" in err, err
+
 # Many ranges share one connection.
 changed = bytearray(old)
 changed[::8192] = bytes(255 - byte for byte in changed[::8192])
