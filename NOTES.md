@@ -7,9 +7,6 @@
   to it if it has the SHA-256 that the list gives for its place. ETags and dates aren't used, since
   mirrors don't agree on them. So a stale mirror may supply a block that's the same in both editions,
   unless it says that its file has another length.
-- **Should a list that's older than its file be noticed?** Here it isn't, if nothing has to be downloaded.
-  If the publisher forgets `index`, an office that has yesterday's file is told that all of it was reused.
-  Asking the publisher for the file's length would often show that.
 - **May the list come from a mirror?** Here it may not, because a stale mirror would silently take the
   office back to an older file. If the publisher's list can't be fetched, or is redirected to a mirror,
   the update fails. An office that trusts a mirror's list can name it by `--list`.
@@ -45,6 +42,9 @@
   no answer, a 429, 500, 502, 503 or 504 is sent up to three times. A server may be silent for 30 seconds.
 - If there's a mirror, a server's first two tries at a block may each take two minutes, and a second more
   for each KiB in the block. Its last try may take as long as it needs.
+- The publisher's length is asked for by one HEAD request, which has 30 seconds. Only a status of 200
+  counts, and not with an `Age` above 0, with a `Content-Encoding`, or after a redirect to a mirror or
+  to any other server.
 - If the publisher replaces the file during an update, and no mirror has the blocks still needed, the
   update fails. A failed update keeps nothing, and the next one starts from the new list.
 - A response that has only the start of a range is a fault, but its whole blocks are kept. So a server

@@ -79,7 +79,7 @@ fn send_length(file: [u8], manner: LengthManner, mirror_address: Str) -> FakeRes
     :through_cache => FakeResponse { ..whole, headers: [("age", "0")] }
     :from_cache => FakeResponse { ..whole, headers: [("age", "600")] }
     :moved_to_mirror => redirect(mirror_address)
-    :moved_to_guest => redirect("/guest")
+    :moved_to_guest => redirect("/guest?from=publisher")
     :no_length => FakeResponse { ..whole, headers: [("transfer-encoding", "chunked")] }
     :compressed => FakeResponse { ..whole, headers: [("content-encoding", "gzip")] }
     :error_page => FakeResponse { ..whole, status: 503 }

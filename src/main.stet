@@ -97,6 +97,10 @@ fn run_update(job: update.Job) -> u8 {
           not_available,
           "blockfetch: can't get the block list from {job.list}: {unquoted_line(no_list.fault.reason)}",
         )
+        update.StaleList(stale) => io.report(
+          not_available,
+          "blockfetch: the list is out of date: it's for a file of {stale.listed} bytes, and the publisher's has {stale.stated}",
+        )
         download.Unavailable(block) =>
           io.report(not_available, "blockfetch: no server has a good block at byte {block.offset}")
         new_file.Mismatch(:wrong_file) =>

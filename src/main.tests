@@ -201,6 +201,18 @@ test "a publisher who forgot to index a longer file is noticed" {
   })
 }
 
+test "a signal isn't taken for a publisher who states no length" {
+  with_office(() => {
+    write_file("file", "?{today}")
+    Peers.length_manner = :never
+    process = start_command(update_command(""))
+    wait(5s)
+    process.signal(:term)
+    _ = process.wait_for_exit(5s)
+    expect process.stderr() == "blockfetch: interrupted\n" and read_file("file") == "?{today}"
+  })
+}
+
 test "the first update downloads the whole file, even an empty one" {
   with_tool(() => {
     file = each(today, "")

@@ -1,4 +1,4 @@
-// One HTTP request at a time: for the block list, or for a range of the file.
+// One HTTP request at a time: for the block list, the file's length, or a range of the file.
 must only panic explicitly  // Whatever a server sends, there's a mirror to try next.
 
 import backoff
@@ -13,6 +13,11 @@ const timeout = 30s
 // gets no answer or a passing error is sent again after a wait.
 pub const max_tries = 3
 
+// This tells any cache on the way to ask the server.
+const no_cache = ("cache-control", "no-cache")
+
+const max_redirects = 5
+
 // Why a request didn't give what it should have.
 pub data Fault { reason: Text }
 
@@ -24,7 +29,7 @@ pub fn Client.new(addresses: [Url]) -> Client {
 }
 
 fn Client.send(self, address: Url, request: web.Request) -> web.SendResult {
-  redirecting = web.Request { ..request, max_redirects: 5 }
+  redirecting = web.Request { ..request, max_redirects }
   retry = web.Retry { max_attempts: 3, first_delay: 1s, statuses: [429, 500, 502, 503, 504] }
   web.with_retries(redirecting, retry, () => {
     web.send_listed(@origins, web.full_url(address), redirecting) catch e { :invalid("{e}") }
@@ -47,7 +52,7 @@ pub fn Client.fetch_list(self, address: Url) -> BlockList fails Fault {
 
 fn Client.try_list(self, address: Url) -> BlockList fails Fault {
   request = web.Request {
-    headers: [("cache-control", "no-cache")],
+    headers: [no_cache],
     timeout,
     max_body: block_list.max_text_size,
     decompress: true,
@@ -64,6 +69,34 @@ fn next_piece(edit call: web.Call) -> List<u8>? fails Fault {
   var piece = List<u8>()
   has_more = call.next(edit piece) catch e { fail fault_of(e) }
   if has_more { piece } else { none }
+}
+
+// Asks once for the length of the publisher's file. It's none unless the publisher itself has just
+// stated one.
+pub fn stated_length(publisher: Url, mirrors: [Url]) -> Int? {
+  claim web.send_listed.calls.size == 1
+  claim before web.send_listed(allowed, address, request) {
+    allowed == [publisher.origin()]
+      and address == web.full_url(publisher)
+      and request.method == "HEAD"
+      and request.headers == [no_cache]
+  }
+
+  head = web.Request { method: "HEAD", headers: [no_cache], timeout, max_redirects }
+  outcome = web.send_listed([publisher.origin()], web.full_url(publisher), head) catch _ {
+    return none
+  }
+
+  :response(response) = outcome else return none
+
+  // A redirect can't leave the publisher's server, but a mirror may be on that server too.
+  is_from_mirror = response.url != publisher[..]
+    and mirrors.any(url => url[..].cut('?').0 == response.url.cut('?').0)
+  is_from_cache = (response.header("age") else "0") != "0"
+  is_encoded =
+    not (response.header("content-encoding") else "identity").equals_no_case_ascii("identity")
+  if response.status != 200 or is_from_mirror or is_from_cache or is_encoded { return none }
+  response.content_length()
 }
 
 // A range of the file as it arrives. The first `used` bytes of `arrived` have been read.

@@ -17,9 +17,17 @@ pub data Job {
 
 pub data NoList { fault: remote.Fault }
 
+// The list is for a file of `listed` bytes, and the publisher says that its file has `stated`.
+pub data StaleList { listed: Size, stated: Int }
+
 pub fn run(job: Job) -> Totals {
   claim never uses files except [files.read, new_file.save]
-  claim never uses network except [web.Http.close, remote.Client.fetch_list, Download.block]
+  claim never uses network except [
+    web.Http.close,
+    remote.Client.fetch_list,
+    remote.stated_length,
+    Download.block,
+  ]
 
   // An update has one list, which is the publisher's, and saves that edition once.
   claim before remote.Client.fetch_list(_, address) { address == job.list }
@@ -57,6 +65,21 @@ pub fn run(job: Job) -> Totals {
     }
   }
 
+  // With nothing to download, the publisher is asked once, and another length stops the save.
+  claim remote.stated_length.calls.size <= 1
+  claim before remote.stated_length(address, _) { address == job.servers[0] }
+  claim before new_file.save(_, list, pieces, _) {
+    (any piece in pieces.pieces { piece.source is :server })
+      or any remote.stated_length returned stated { stated is none or stated == list.length }
+  }
+
+  claim if fails StaleList(stale) {
+    new_file.save never called
+      and stale.stated != stale.listed
+      and (any remote.stated_length returned stated { stated == stale.stated })
+      and any remote.Client.fetch_list returned list { list.length == stale.listed }
+  }
+
   // Only blocks that the plan downloads are asked for.
   claim before Download.block(_, index, end) {
     any plan.make returned pieces {
@@ -90,39 +113,43 @@ pub fn run(job: Job) -> Totals {
   publisher = remote.Client.new([job.list, job.servers[0]])
   list = publisher.fetch_list(job.list) catch fault { fail NoList { fault } }
   places = search.find_blocks(list, old_copy)
+  planned = plan.make(places, list.block_size, job.join_gap)
+
+  // A range would show that the publisher's file has another length, but none will be asked for.
+  if planned.pieces.all(piece => piece.source is :old_file(_)) {
+    if remote.stated_length(job.servers[0], job.servers[1..]) is some(stated)
+        and stated != list.length {
+      fail StaleList { listed: list.length, stated }
+    }
+  }
 
   client = remote.Client.new(job.servers + [job.list])
   var missing = Download.new(client, list, job.servers)
-  new_file.save(
-    job.file,
-    list,
-    plan.make(places, list.block_size, job.join_gap),
-    (piece, index) => {
-      // A block really comes from where its piece says, which is how it's counted.
-      claim if piece.source is :server {
-        OldFile.read never called
-          and if succeeds {
-            any Download.block returned got { got == result }
-          }
-      }
-
-      claim if piece.source is :old_file(offset) {
-        Download.block never called
-          and if succeeds {
-            any OldFile.read(_, at, got) returned _ { at == offset and got == result.bytes }
-          }
-      }
-
-      match piece.source {
-        :server => missing.block(index, piece.end)
-        :old_file(offset) => {
-          var bytes = List.filled(list.size_of(index), u8(0))
-          old_copy.read(offset, edit bytes)
-          Block.new(bytes)
+  new_file.save(job.file, list, planned, (piece, index) => {
+    // A block really comes from where its piece says, which is how it's counted.
+    claim if piece.source is :server {
+      OldFile.read never called
+        and if succeeds {
+          any Download.block returned got { got == result }
         }
+    }
+
+    claim if piece.source is :old_file(offset) {
+      Download.block never called
+        and if succeeds {
+          any OldFile.read(_, at, got) returned _ { at == offset and got == result.bytes }
+        }
+    }
+
+    match piece.source {
+      :server => missing.block(index, piece.end)
+      :old_file(offset) => {
+        var bytes = List.filled(list.size_of(index), u8(0))
+        old_copy.read(offset, edit bytes)
+        Block.new(bytes)
       }
-    },
-  )
+    }
+  })
 }
 
 // The piece neither starts nor ends with a block that could be reused, and a run of those inside it
