@@ -121,22 +121,26 @@ fn partial(file: [u8], first: Int, end: Int) -> FakeResponse {
 
 pub const dripping_address = "http://127.0.0.1:8200"
 
-// Serves any range of `file` at `dripping_address`, at one byte in 20 seconds. So it's never silent
-// for long enough to time out.
-pub fn serve_drips(file: [u8]) {
+// Serves `file`, or any range of it, at `dripping_address`, with a pause before each piece. That's
+// too short for the server to count as silent.
+pub fn serve_drips(file: [u8], pause: Duration, piece_size: Size = 1) {
   listener = net.listen("127.0.0.1", 8200) catch e { panic("can't listen: {e}") }
-  tasks.workers(() => listener.next_client(), client => drip(client, file) catch _ {})
+  tasks.workers(
+    () => listener.next_client(),
+    client => drip(client, file, pause, piece_size) catch _ {},
+  )
 }
 
-fn drip(client: net.Conn, file: [u8]) {
+fn drip(client: net.Conn, file: [u8], pause: Duration, piece_size: Size) {
   head = read_head(client) else return
-  rest = head.utf8()?.cut_text("bytes=").1 else panic("no range was asked for")
-  (first, end) = parse_span(rest.cut('\r').0)
-  client.add("HTTP/1.1 206 OK\r\nconnection: close\r\ncontent-length: {end - first}\r\n")
+  span = head.utf8()?.cut_text("bytes=").1
+  (first, end) = if span is some(rest) { parse_span(rest.cut('\r').0) } else { (0, file.size) }
+  status = if span is none { 200 } else { 206 }
+  client.add("HTTP/1.1 {status} OK\r\nconnection: close\r\ncontent-length: {end - first}\r\n")
   client.add("content-range: bytes {first}-{end - 1}/{file.size}\r\n\r\n")
-  for at in first..end {
-    if tasks.sleep(20s) is not :woke { return }
-    client.add(file[at..=at])
+  for piece in file[first..end].chunks(piece_size) {
+    if tasks.sleep(pause) is not :woke { return }
+    client.add(piece)
   }
 }
 

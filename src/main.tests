@@ -409,7 +409,7 @@ test "each server gets three tries at a block" {
 
 // Passes the scene a command whose publisher sends its list at once, and then a byte in 20 seconds.
 fn with_dripping_publisher(block_size: BlockSize, scene: fn(Text)) {
-  scenarios.run(main, autostart: false, beside: () => serve_drips(today), () => {
+  scenarios.run(main, autostart: false, beside: () => serve_drips(today, 20s), () => {
     publish(today, block_size)
     scene("update {dripping_address}/file file --list {peer_address("publisher")}/file.blocks")
     expect read_file("file") == today
@@ -434,6 +434,34 @@ test "a slow server is waited for if no other has the block" {
   with_dripping_publisher(7, command => {
     expect start_command(command + each("", " {mirror("mirror", yesterday)}")).wait_for_exit(1h)
       == 0
+  })
+}
+
+// Checks that an update gives up after three tries of this length, and returns what it says.
+fn expect_three_slow_tries(command: Str, limit: Duration) -> Text {
+  write_file("file", yesterday)
+  process = start_command(command)
+  expect process.wait_for_exit(limit * 3 - 1s) is none
+  expect process.wait_for_exit(2s) == 1
+  expect process.stdout() == "" and read_file("file") == yesterday
+  process.stderr()
+}
+
+test "a list that drips is given up" {
+  list = list_of(today, 4).encode()
+  scenarios.run(main, autostart: false, beside: () => serve_drips(list, 10s), () => {
+    expect expect_three_slow_tries("update {dripping_address}/file file", 2m)
+      == "blockfetch: can't get the block list from {dripping_address}/...: it was too slow\n"
+  })
+}
+
+test "an only server that drips is given up" {
+  scenarios.run(main, autostart: false, beside: () => serve_drips(today, 10s), () => {
+    publish(today, 30)
+    command = "update {dripping_address}/file file --list {peer_address("publisher")}/file.blocks"
+    expect expect_three_slow_tries(command, 2m)
+      == "blockfetch: {dripping_address}/..., at byte 0: it was too slow\n".repeat(3)
+        + "blockfetch: no server has a good block at byte 0\n"
   })
 }
 
