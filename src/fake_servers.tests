@@ -158,6 +158,41 @@ fn send_start(client: net.Conn, start: [u8]) {
   _ = tasks.sleep(1m)
 }
 
+// The part of a response that goes on for ever.
+pub type Stall = headers | interim_responses | error_page | redirect_page | chunk_size | empty_gzip
+
+// Returns how the response starts, and what it then repeats.
+fn Stall.bytes(self) -> (Text, List<u8>) {
+  long = "content-length: 1000000\r\n\r\n"
+  match self {
+    :headers => ("HTTP/1.1 200 OK\r\nserver: ", concat(["x"]))
+    :interim_responses => ("", concat(["HTTP/1.1 102 Processing\r\n\r\n"]))
+    :error_page => ("HTTP/1.1 500 Error\r\n{long}", concat(["x"]))
+    :redirect_page => ("HTTP/1.1 302 Found\r\nlocation: /file\r\n{long}", concat(["x"]))
+    :chunk_size => ("HTTP/1.1 200 OK\r\ntransfer-encoding: chunked\r\n\r\n1;", concat(["x"]))
+    :empty_gzip => (
+      "HTTP/1.1 200 OK\r\ncontent-encoding: gzip\r\n\r\n",
+      [0x1f, 0x8b, 8, 0, 0, 0, 0, 0, 0, 3, 3, 0, 0, 0, 0, 0, 0, 0, 0, 0],
+    )
+  }
+}
+
+pub const stalling_address = "http://127.0.0.1:8202"
+
+// Answers any request at `stalling_address` with a response that never ends, and is never silent
+// for longer than `pause`.
+pub fn serve_stalls(stall: Stall, pause: Duration) {
+  listener = net.listen("127.0.0.1", 8202) catch e { panic("can't listen: {e}") }
+  tasks.workers(() => listener.next_client(), client => send_stall(client, stall, pause) catch _ {})
+}
+
+fn send_stall(client: net.Conn, stall: Stall, pause: Duration) {
+  _ = read_head(client) else return
+  (start, repeated) = stall.bytes()
+  client.add(start)
+  while tasks.sleep(pause) is :woke { client.add(repeated) }
+}
+
 fn read_head(client: net.Conn) -> List<u8>? {
   var head = List<u8>()
   while not head.contains("\r\n\r\n") {

@@ -4,7 +4,8 @@ import server/scenarios {
   set_peer, write_file, check_concurrent, start_command, wait, main_host, set_disk_fault,
 }
 import ./fake_servers {
-  LengthManner, Manner, Servers, dripping_address, serve_drips, serve_unending, unending_address,
+  LengthManner, Manner, Servers, Stall, dripping_address, serve_drips, serve_stalls, serve_unending,
+  stalling_address, unending_address,
 }
 import ./model
 import ./samples { Letter, SmallBlockSize, list_of, spell }
@@ -462,6 +463,51 @@ test "an only server that drips is given up" {
     expect expect_three_slow_tries(command, 2m)
       == "blockfetch: {dripping_address}/..., at byte 0: it was too slow\n".repeat(3)
         + "blockfetch: no server has a good block at byte 0\n"
+  })
+}
+
+test "a try at the list gets a second more for each KiB that has come" {
+  // The ninth and last piece is due after 128 seconds.
+  (pause, exit_code) = each((14.2s, 0), (14.3s, 1))
+  file = "x".repeat(400)
+  list = list_of(file, 4).encode()
+  scenarios.run(main, autostart: false, beside: () => serve_drips(list, pause, 1024), () => {
+    publish(file)
+    process = start_command(update_command("--list {dripping_address}/list"))
+    expect process.wait_for_exit(1h) == exit_code
+  })
+}
+
+test "a try at a block gets a second more for each KiB in it" {
+  // The eighth and last piece is due after 128 seconds.
+  (pause, exit_code) = each((15.9s, 0), (16.1s, 1))
+  file = "x".repeat(8192)
+  scenarios.run(main, autostart: false, beside: () => serve_drips(file, pause, 1024), () => {
+    publish(file, 8192)
+    command = "update {dripping_address}/file file --list {peer_address("publisher")}/file.blocks"
+    expect start_command(command).wait_for_exit(1h) == exit_code
+  })
+}
+
+type Wanted = list | length | range
+type PauseSeconds = Int where 5 <= it <= 29
+type MirrorCount = Int where 0 <= it <= 2
+
+test "no server keeps an update waiting without end" (pause: PauseSeconds, mirrors: MirrorCount) {
+  (wanted, stall) = (each(Wanted.all), each(Stall.all))
+  scenarios.run(main, autostart: false, beside: () => serve_stalls(stall, 1s * pause), () => {
+    write_file("file", if wanted is :length { today } else { yesterday })
+    publish(today, 30)
+    lists = if wanted is :list { stalling_address } else { peer_address("publisher") }
+    options = "--list {lists}/file.blocks" + " --mirror {stalling_address}/other".repeat(mirrors)
+    process = start_command("update {stalling_address}/file file {options}")
+    match wanted {
+      :list => expect process.wait_for_exit(3 * 2m + 1s) == 1
+      :length => expect process.wait_for_exit(31s) == 0
+      :range => expect process.wait_for_exit((1 + mirrors) * 3 * 2m + 1s) == 1
+    }
+
+    expect not process.stderr().contains("limit on the whole call")
   })
 }
 
