@@ -10,11 +10,6 @@
 - **May the list come from a mirror?** Here it may not, because a stale mirror would silently take the
   office back to an older file. If the publisher's list can't be fetched, or is redirected to a mirror,
   the update fails. An office that trusts a mirror's list can name it by `--list`.
-- **When is a slow server a bad one?** The spec doesn't say. Here it's passed over by the time limit
-  below, which means under 33 bytes a second in blocks of 4 KiB, and under 530 in the blocks of a 5 GiB
-  file. One that's a little faster is kept, even if a mirror would be much quicker. The list, an only
-  server and a last try have no limit, so a server that drips its bytes can hold an update up for days.
-  The alternative is a deadline for the whole update.
 - **Should a server that ignores ranges be used?** Here it's used only for a range at the file's start,
   so an update can fail though such a mirror has the piece. Using it would download all that comes before.
 - **Should a retry bypass caches?** Here only the list is asked for with `no-cache`. So behind a cache
@@ -30,6 +25,7 @@
 5. One bad server doesn't stop my update if a mirror has the piece.
 6. The reused and downloaded bytes that I'm told of add up to the new file's length.
 7. `index` never destroys a file that isn't a list.
+8. No server can keep an update waiting without end.
 
 ## Other rules that a user would notice
 - `index` writes to standard output or standard error, by its name in /dev, whatever file that's
@@ -40,8 +36,10 @@
   it stays in use until it fails too. Each fault is a line on standard error.
 - Each server gets three tries at a block, and the list gets three. Within a try, a request that gets
   no answer, a 429, 500, 502, 503 or 504 is sent up to three times. A server may be silent for 30 seconds.
-- If there's a mirror, a server's first two tries at a block may each take two minutes, and a second more
-  for each KiB in the block. Its last try may take as long as it needs.
+- Every try at a block has two minutes, and a second more for each whole KiB in the block. A try at the
+  list has two minutes, and a second more for each whole KiB of it that has come, counted after gzip is
+  undone. A try that runs out is reported as `it was too slow`. A server that keeps within the limit is
+  kept, even if a mirror would be much quicker.
 - The publisher's length is asked for by one HEAD request, which has 30 seconds. Only a status of 200
   counts, and not with an `Age` above 0, with a `Content-Encoding`, or after a redirect to a mirror or
   to any other server.

@@ -65,8 +65,8 @@ pub fn Download.block(edit self, index: Size, end: Size) -> Block fails Unavaila
       }
     }
 
-    limit = time_limit(@list.size_of(index), tries, @servers.size)
-    return tasks.limit_waits(limit, () => @try_block(index, end)) catch fault {
+    limit = remote.time_allowed(@list.size_of(index))
+    return remote.in_time(limit, () => @try_block(index, end)) catch fault {
       if is_interrupted() { break }
       Log.line("blockfetch: {@servers[@current]}, at byte {offset}: {unquoted_line(fault.reason)}")
       @current = (@current + 1) % @servers.size
@@ -76,17 +76,6 @@ pub fn Download.block(edit self, index: Size, end: Size) -> Block fails Unavaila
 
   fail Unavailable { offset }
 }
-
-// A server that drips its bytes is never silent, and could hold up an update for weeks. But the
-// slow one may be all there is, so a server's last try has no limit, and nor has an only server.
-fn time_limit(block_size: Size, tries_so_far: Size, server_count: Size) -> Duration {
-  if server_count == 1 or tries_so_far >= (remote.max_tries - 1) * server_count { return forever }
-  2m + 1s * (block_size / 1024)
-}
-
-expect time_limit(65_536, each(0..4), 2) == 184s
-expect time_limit(65_536, each(4..6), 2) == forever
-expect time_limit(65_536, 0, 1) == forever
 
 spec fn has_read_only_wrong_bytes(list: BlockList, index: Int) -> Bool {
   every remote.Range.read(_, size) returned bytes {

@@ -431,10 +431,12 @@ test "the time limit is for one block, and not for a whole range" {
   })
 }
 
-test "a slow server is waited for if no other has the block" {
-  with_dripping_publisher(7, command => {
-    expect start_command(command + each("", " {mirror("mirror", yesterday)}")).wait_for_exit(1h)
-      == 0
+test "a server's last try has the limit too" {
+  scenarios.run(main, autostart: false, beside: () => serve_drips(today, 20s), () => {
+    publish(today, 7)
+    command = "update {dripping_address}/file file --list {peer_address("publisher")}/file.blocks"
+    stderr = expect_three_slow_tries(command + each("", " {mirror("mirror", yesterday)}"), 2m)
+    expect stderr.count("it was too slow") == 3
   })
 }
 

@@ -3,6 +3,7 @@ must only panic explicitly  // Whatever a server sends, there's a mirror to try 
 
 import backoff
 import system
+import tasks
 import web
 import ./block_list { BlockList }
 
@@ -20,6 +21,24 @@ const max_redirects = 5
 
 // Why a request didn't give what it should have.
 pub data Fault { reason: Text }
+
+// How long a try may take over this many bytes. A server that drips them is never silent, and could
+// otherwise hold up an update for weeks.
+pub fn time_allowed(size: Size) -> Duration { 2m + 1s * (size / 1024) }
+
+expect time_allowed(1023) == 2m
+expect time_allowed(65_536) == 184s
+
+// Runs all or part of a try, which has this much time left.
+pub inline fn in_time<R>(left: Duration, work: fn() -> R fails Fault) -> R fails Fault {
+  tasks.limit_waits(left, () => work() catch fault {
+    fail if tasks.cancel_reason() is :timed_out {
+      Fault { reason: "it was too slow" }
+    } else {
+      fault
+    }
+  })
+}
 
 // Every request goes to one of these origins, even after a redirect.
 pub type Client { origins: List<Url> }
@@ -59,8 +78,15 @@ fn Client.try_list(self, address: Url) -> BlockList fails Fault {
     allow_close_delimited: true,  // A list that's cut short doesn't decode.
   }
 
-  var call = @open(address, request)
-  block_list.decode(() => next_piece(edit call)) catch block_list.InvalidList(e) {
+  // The list's size isn't known yet, so the time allowed grows as it comes.
+  began = Clock.monotonic()
+  var call = in_time(time_allowed(0), () => @open(address, request)), received: Size = 0
+  block_list.decode(() => {
+    left = time_allowed(received) - (Clock.monotonic() - began)
+    piece = try in_time(left, () => next_piece(edit call))
+    received = Size.of(received + piece.size) else panic("max_body limits the list")
+    piece
+  }) catch block_list.InvalidList(e) {
     fail Fault { reason: "{e}" }
   }
 }
