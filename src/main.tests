@@ -736,6 +736,24 @@ test "only the publisher's own fresh length makes a list out of date" (
   })
 }
 
+// ## Overlapping updates
+
+fn kept_out(path: Str) -> CommandResult {
+  CommandResult { exit_code: 3, stderr: "blockfetch: \"{path}\" is already being updated\n" }
+}
+
+test "an update that's waiting for a range can't undo a newer one" {
+  tomorrow = today.replace("1111", "5555")
+  with_dripping_publisher(5, command => {
+    first = start_command(command)
+    wait(1m)
+    publish(tomorrow)
+    expect update_with("") == kept_out("file")
+    expect read_file("file") is none
+    expect first.wait_for_exit(10m) == 0
+  })
+}
+
 // ## Failures
 
 test "whatever fails, the file is yesterday's or today's" {
