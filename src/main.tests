@@ -1,4 +1,6 @@
 // These tests run the real main on a simulated machine.
+import file_details
+import io
 import server/scenarios {
   CommandResult, Peers, check_all_or_nothing, peer_address, read_file, read_file_bytes, run_command,
   set_peer, write_file, check_concurrent, start_command, wait, main_host, set_disk_fault,
@@ -751,6 +753,88 @@ test "an update that's waiting for a range can't undo a newer one" {
     expect update_with("") == kept_out("file")
     expect read_file("file") is none
     expect first.wait_for_exit(10m) == 0
+  })
+}
+
+fn update_of(path: Str) -> Text { "update {peer_address("publisher")}/file {path}" }
+
+table Spelling | path: Str {
+  plain        | "file"
+  dotted       | "./file"
+  absolute     | "/here/file"
+  roundabout   | "folder/..//file"
+  link         | "folder/link"
+  link_to_link | "link"
+  folder_link  | "same_folder/file"
+}
+
+fn make_links() {
+  main_host().run_function(() => {
+    {
+      io.make_folders("folder")
+      file_details.make_symlink("../file", "folder/link")
+      file_details.make_symlink("folder/link", "link")
+      file_details.make_symlink(".", "same_folder")
+    } catch e {
+      panic("can't make the links: {e}")
+    }
+  })
+}
+
+type Ending = succeeds_later | fails_later | signal | killed
+
+test "a file has one update at a time, however it's named and however that one ends" (
+  first_name: Spelling,
+  second_name: Spelling,
+  had: Holding,
+  has_list: Bool,
+  ending: Ending,
+) {
+  with_tool(() => {
+    make_links()
+    old_bytes = had.file(today)
+    if old_bytes is some(bytes) { write_file("file", bytes) }
+    publish(today)
+
+    // The first waits for the list, or else for a range or the length.
+    command = update_of(first_name.path)
+    set_peer("publisher", :slow(10s))
+    first = start_command(command)
+    wait(if has_list { 15s } else { 5s })
+    second = start_command(update_of(second_name.path))
+    expect second.wait_for_exit(1s) == 3
+    expect second.stdout() == "" and second.stderr() == kept_out(second_name.path).stderr
+    expect read_file_bytes("file") == old_bytes
+
+    match ending {
+      :succeeds_later => {}
+      :fails_later => Peers.files["publisher"] = concat([today, "more"])
+      :signal => first.signal(:term)
+      :killed => first.signal(:kill)
+    }
+
+    expect first.wait_for_exit(1m) is not none
+    publish(yesterday)
+    expect run_command(update_of(second_name.path)).exit_code == 0
+    expect read_file("file") == yesterday
+  })
+}
+
+test "different files in one folder are updated together" {
+  long = "x".repeat(254)
+  names = ["file", "file2", "file.lock", "{long}1", "{long}2"].map(name => Text(name))
+  with_office(() => {
+    commands = names.map(name => update_of(name))
+    set_peer("publisher", :slow(10s))
+    processes = commands.map(command => start_command(command))
+    wait(5s)
+    for name in names {
+      expect run_command(update_of("./{name}")) == kept_out("./{name}")
+    }
+
+    wait(16s)
+    expect processes.all(process => process.exit_code() == 0)
+    expect names.all(name => read_file(name) == today)
   })
 }
 

@@ -3,8 +3,9 @@
 import os
 import random
 import signal
+import subprocess
 
-from harness import MB, connections, paused, publish, read, resume, serve, start_update, update, write
+from harness import MB, PROGRAM, URL, connections, paused, publish, read, resume, serve, start_update, update, write
 
 MIRROR, LISTS = serve(1), serve(2)
 
@@ -43,6 +44,25 @@ process.communicate()
 assert read("office/data") == old
 resume.set()
 assert update("good") == MB
+
+# A second update is kept out, even through a link and before the file exists. The first goes on.
+os.symlink("office/data", "link")
+for exists in [True, False]:
+    publish(old, new)
+    if not exists:
+        os.remove("office/data")
+    process = start_paused_update()
+    for path in ["office/data", "link", os.path.abspath("site") + "/../office/data"]:
+        second = subprocess.run([PROGRAM, "update", f"{URL}/good/data", path], capture_output=True, text=True)
+        assert second.returncode == 3 and "already being updated" in second.stderr, second
+    resume.set()
+    process.communicate()
+    assert process.returncode == 0 and read("office/data") == new
+
+# An update through a link replaces the file that it leads to.
+publish(old, new)
+subprocess.run([PROGRAM, "update", f"{URL}/good/data", "link"], check=True, capture_output=True)
+assert os.path.islink("link") and read("office/data") == new
 
 # A block that changes after it was found isn't used.
 publish(old, new)
