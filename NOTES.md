@@ -14,7 +14,6 @@
   so an update can fail though such a mirror has the piece. Using it would download all that comes before.
 - **Should a retry bypass caches?** Here only the list is asked for with `no-cache`. So behind a cache
   that holds yesterday's file, updates fail until it expires, unless a mirror has the blocks.
-- **Should two updates at once take turns?** Here the last to finish wins, even if its edition is older.
 
 ## Rules that must always hold
 1. My old file stays untouched until the new one has the length and checksum that the publisher gave.
@@ -26,6 +25,7 @@
 6. The reused and downloaded bytes that I'm told of add up to the new file's length.
 7. `index` never destroys a file that isn't a list.
 8. No server can keep an update waiting without end.
+9. Two updates of one file never run at once.
 
 ## Other rules that a user would notice
 - `index` writes to standard output or standard error, by its name in /dev, whatever file that's
@@ -56,5 +56,8 @@
 - A block is downloaded once its rolling checksum has matched the wrong bytes 16 times in the old file.
 - If a block of the old file changes between being found and being copied, the update fails.
 - The file is rewritten even if it was up to date, and keeps its permissions.
+- The lock's file is beside the file that a symbolic link leads to, and any user may write it. If FILE's
+  name has over 239 bytes, the lock's has its SHA-256 in its place. Two hard links count as two files,
+  since an update replaces only one of them. On a disk without locks, an update fails.
 - If the report can't be printed, the exit code is 101, though the file has been updated.
 - Ctrl-C, SIGTERM and SIGHUP remove the unfinished copy. After a kill, the next update removes it.

@@ -3,5 +3,7 @@ stet 55 sha384:26ddffcae810c9e652173bd82c143449b901fbec22662ef3d37be99e9c436ea6b
 // All that this program may access. If its code needs more, stet check says what to add.
 limits src/main.stet
   may read $1
-  may edit $2
+  // An update's lock is beside $2, or beside the file that it links to, and a limit can't name either.
+  // So claims in src/main.stet say what's changed.
+  may edit anything
   may connect to $1, $--list, each $--mirror

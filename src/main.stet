@@ -10,8 +10,11 @@ import web { Http }
 import ./block_list { BlockSize }
 import ./download
 import ./index
+import ./lock
 import ./new_file
 import ./update
+
+claim never uses files except [files.read, run_update, run_index]
 
 // Updates a large file by downloading only the blocks that changed.
 data Options { command: Command }
@@ -93,6 +96,7 @@ fn run_update(job: update.Job) -> u8 {
     totals = update.run(job) catch e {
       if tasks.is_canceled() { return io.report(not_available, "blockfetch: interrupted") }
       return match e {
+        lock.Busy(_) => io.report(file_failed, "blockfetch: the file is already being updated")
         update.NoList(no_list) => io.report(
           not_available,
           "blockfetch: can't get the block list from {job.list}: {unquoted_line(no_list.fault.reason)}",
@@ -119,6 +123,7 @@ fn run_update(job: update.Job) -> u8 {
 
 fn run_index(file: Path, list: Path, options: IndexOptions) -> u8 {
   claim never uses files except [files.read, index.write_list]
+  claim before index.write_list(_, target, _) { target == list }
 
   {
     if io.is_same_file(file, list) {

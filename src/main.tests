@@ -740,8 +740,9 @@ test "only the publisher's own fresh length makes a list out of date" (
 
 // ## Overlapping updates
 
-fn kept_out(path: Str) -> CommandResult {
-  CommandResult { exit_code: 3, stderr: "blockfetch: \"{path}\" is already being updated\n" }
+const kept_out = CommandResult {
+  exit_code: 3,
+  stderr: "blockfetch: the file is already being updated\n",
 }
 
 test "an update that's waiting for a range can't undo a newer one" {
@@ -750,7 +751,7 @@ test "an update that's waiting for a range can't undo a newer one" {
     first = start_command(command)
     wait(1m)
     publish(tomorrow)
-    expect update_with("") == kept_out("file")
+    expect update_with("") == kept_out
     expect read_file("file") is none
     expect first.wait_for_exit(10m) == 0
   })
@@ -803,7 +804,7 @@ test "a file has one update at a time, however it's named and however that one e
     wait(if has_list { 15s } else { 5s })
     second = start_command(update_of(second_name.path))
     expect second.wait_for_exit(1s) == 3
-    expect second.stdout() == "" and second.stderr() == kept_out(second_name.path).stderr
+    expect second.stdout() == "" and second.stderr() == kept_out.stderr
     expect read_file_bytes("file") == old_bytes
 
     match ending {
@@ -820,6 +821,26 @@ test "a file has one update at a time, however it's named and however that one e
   })
 }
 
+test "the lock is one empty file, which any user can lock next" {
+  with_office(() => {
+    expect update_with("").exit_code == 0
+    expect run_command(update_of("/here")).exit_code == 3
+    expect run_command(update_of("gone/file")) == CommandResult {
+      exit_code: 3,
+      stderr: "blockfetch: \"gone/file\": no such file or folder\n",
+    }
+
+    main_host().run_function(() => {
+      expect io.list_names(".").filter(name => name.contains("file"))
+        == ["file", "file.blockfetch-lock"]
+      expect not io.exists("/here.blockfetch-lock")
+      expect file_details.metadata("file.blockfetch-lock", false) is some(lock)
+        and lock.size == 0
+        and lock.mode == 0o666
+    })
+  })
+}
+
 test "different files in one folder are updated together" {
   long = "x".repeat(254)
   names = ["file", "file2", "file.lock", "{long}1", "{long}2"].map(name => Text(name))
@@ -828,9 +849,7 @@ test "different files in one folder are updated together" {
     set_peer("publisher", :slow(10s))
     processes = commands.map(command => start_command(command))
     wait(5s)
-    for name in names {
-      expect run_command(update_of("./{name}")) == kept_out("./{name}")
-    }
+    for name in names { expect run_command(update_of("./{name}")) == kept_out }
 
     wait(16s)
     expect processes.all(process => process.exit_code() == 0)
@@ -859,7 +878,9 @@ test "a flaky network never gives a wrong file or a wrong report" {
 }
 
 test "two updates at once act as if one ran after the other" {
-  with_office(() => check_concurrent(update_command(""), update_command("--join-gap 0")))
+  with_office(() => check_concurrent(update_command(""), update_command("--join-gap 0"), busy: [
+    "already being updated",
+  ]))
 }
 
 test "an edition that's published during an update isn't mixed in" {

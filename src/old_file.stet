@@ -12,6 +12,14 @@ pub spec fn OldFile.holds(self, contents: [u8]) -> Bool {
     and every OldFile.read(_, at, got) returned _ { appears_at(contents, got, at) }
 }
 
+// Fails if something other than an ordinary file is there.
+pub fn exists(path: Path) -> Bool fails io.Error {
+  stat = io.stat(path) else return false
+  if stat.kind is :folder { fail io.error(path, :is_folder) }
+  if stat.kind is not :file { fail io.error(path, :not_file) }
+  true
+}
+
 pub fn open(path: Path) -> OldFile fails io.Error {
   // The length is the whole file's, so that the search leaves none of it out.
   claim if succeeds {
@@ -24,9 +32,7 @@ pub fn open(path: Path) -> OldFile fails io.Error {
     }
   }
 
-  stat = io.stat(path) else return OldFile { file: none, length: 0 }
-  if stat.kind is :folder { fail io.error(path, :is_folder) }
-  if stat.kind is not :file { fail io.error(path, :not_file) }
+  if not exists(path) { return OldFile { file: none, length: 0 } }
 
   file = io.open(path)
   length = file.size()

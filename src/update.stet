@@ -2,6 +2,7 @@
 import web
 import ./block_list { Block, BlockList }
 import ./download { Download }
+import ./lock
 import ./new_file { Totals }
 import ./old_file { OldFile }
 import ./plan
@@ -21,13 +22,17 @@ pub data NoList { fault: remote.Fault }
 pub data StaleList { listed: Size, stated: Int }
 
 pub fn run(job: Job) -> Totals {
-  claim never uses files except [files.read, new_file.save]
+  claim never uses files except [files.read, lock.acquire, new_file.save]
   claim never uses network except [
     web.Http.close,
     remote.Client.fetch_list,
     remote.stated_length,
     Download.block,
   ]
+
+  // The list is fetched under the file's lock, so it's no older than the last update's.
+  claim before lock.acquire(path) { path == job.file }
+  claim before remote.Client.fetch_list(_, _) { lock.acquire(path: job.file) returned _ }
 
   // An update has one list, which is the publisher's, and saves that edition once.
   claim before remote.Client.fetch_list(_, address) { address == job.list }
@@ -107,6 +112,7 @@ pub fn run(job: Job) -> Totals {
     any new_file.save(_, list, pieces, _) returned _ { result.is_right(list, pieces) }
   }
 
+  _lock = lock.acquire(job.file)
   old_copy = old_file.open(job.file)
 
   // Nothing checks the list, so it can't come from a mirror, which may have an older one.

@@ -84,6 +84,10 @@ def read(path):
         return file.read()
 
 
+def has_no_leftovers():
+    return sorted(os.listdir("office")) == ["data", "data.blockfetch-lock"]
+
+
 def publish(old, new, *options):
     write("office/data", old)
     write("site/data", new)
@@ -101,7 +105,7 @@ def update(manner, *options, publisher=URL):
     out, err = process.communicate()
     assert process.returncode == 0, err
     assert filecmp.cmp("site/data", "office/data", shallow=False)
-    assert os.listdir("office") == ["data"]
+    assert has_no_leftovers()
     reused, downloaded = map(int, re.fullmatch(r"reused (\d+) bytes, downloaded (\d+) bytes\n", out).groups())
     assert reused + downloaded == os.path.getsize("site/data")
     return downloaded

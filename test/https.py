@@ -7,7 +7,7 @@ import ssl
 import subprocess
 import sys
 
-from harness import MB, URL, connections, publish, read, serve, start_update, update, write
+from harness import MB, URL, connections, has_no_leftovers, publish, read, serve, start_update, update, write
 
 if not shutil.which("openssl"):
     write(os.environ["SKIP_FILE"], b"it needs the openssl command to make certificates")
@@ -32,7 +32,7 @@ def serve_https(port_offset, authority, host):
 def expect_refusal(process, reason):
     out, err = process.communicate()
     assert process.returncode == 1 and out == "" and reason in err, err
-    assert read("office/data") == old and os.listdir("office") == ["data"]
+    assert read("office/data") == old and has_no_leftovers()
 
 
 make_certificate("trusted")

@@ -5,7 +5,7 @@ import random
 import signal
 import subprocess
 
-from harness import MB, PROGRAM, URL, connections, paused, publish, read, resume, serve, start_update, update, write
+from harness import MB, PROGRAM, URL, connections, has_no_leftovers, paused, publish, read, resume, serve, start_update, update, write
 
 MIRROR, LISTS = serve(1), serve(2)
 
@@ -28,13 +28,13 @@ os.chmod("office/data", 0o640)
 assert update("breaks", "--mirror", f"{MIRROR}/good/data", "--list", f"{LISTS}/good/data.blocks") == MB
 assert os.stat("office/data").st_mode & 0o777 == 0o640
 
-# A signal leaves the old file, and nothing beside it.
+# A signal leaves the old file, and nothing beside it but the lock's.
 publish(old, new)
 process = start_paused_update()
 process.send_signal(signal.SIGTERM)
 assert process.communicate() == ("", "blockfetch: interrupted\n")
 assert process.returncode == -signal.SIGTERM
-assert read("office/data") == old and os.listdir("office") == ["data"]
+assert read("office/data") == old and has_no_leftovers()
 resume.set()
 
 # After a kill, the next update clears up.
