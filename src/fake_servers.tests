@@ -46,7 +46,7 @@ pub Servers is Peers {
       ["GET", "file"] => {
         span = request.header("range")?.strip_prefix("bytes=") else panic("no range was asked for")
         @requests.push("{request.peer} {span}")
-        file = @files.get(request.peer) else return FakeResponse { status: 404 }
+        file = @file_for(request) else return FakeResponse { status: 404 }
         send_range(file, span, @manners.get(request.peer) else :honest)
       }
       ["HEAD", name] => {

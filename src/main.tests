@@ -410,6 +410,15 @@ test "each server gets three tries at a block" {
   })
 }
 
+test "a cache that holds yesterday's file is passed by on the second try" {
+  with_office(() => {
+    Peers.cached["publisher"] = copy yesterday.bytes
+    expect update_with("").stdout == report(6, 24)
+    expect Peers.requests == ["publisher 0-23", "publisher 0-23"]
+    expect read_file("file") == today
+  })
+}
+
 // Passes the scene a command whose publisher sends its list at once, and then a byte in 20 seconds.
 fn with_dripping_publisher(block_size: BlockSize, scene: fn(Text)) {
   scenarios.run(main, autostart: false, beside: () => serve_drips(today, 20s), () => {
