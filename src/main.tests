@@ -550,7 +550,7 @@ test "an update succeeds just when each block is good somewhere" (damage: [Damag
 
 type JoinGap = Int where 0 <= it <= 11
 type Holding = intact | damaged(positions: List<u8>) | longer | shorter | gone
-data DrawnServer { holds: Holding, manner: Manner }
+data DrawnServer { holds: Holding, cached: Holding = :gone, manner: Manner }
 type DrawnMirrors = List<DrawnServer> where it.size <= 3
 
 fn Holding.file(self, new_bytes: [u8]) -> List<u8>? {
@@ -572,8 +572,15 @@ fn Holding.file(self, new_bytes: [u8]) -> List<u8>? {
 fn DrawnServer.set_up(self, name: Str, new_bytes: [u8]) -> model.Server {
   file = @holds.file(new_bytes)
   if file is some(bytes) { Peers.files[name] = bytes } else { _ = Peers.files.swap_remove(name) }
+  cached = @cached.file(new_bytes)
+  if cached is some(bytes) {
+    Peers.cached[name] = bytes
+  } else {
+    _ = Peers.cached.swap_remove(name)
+  }
+
   Peers.manners[name] = @manner
-  model.Server { name, file, manner: @manner }
+  model.Server { name, file, cached, manner: @manner }
 }
 
 // Runs an update, of which the first server is the publisher, and compares all that it does with
@@ -672,16 +679,17 @@ test "an update from any servers matches the model" (
   })
 }
 
-test "one good server is enough, wherever it is among the others" (
+test "one good server is enough, wherever it is and whatever its cache holds" (
   changes: Changes,
   block_size: SmallBlockSize,
   join_gap: JoinGap,
   others: DrawnMirrors,
   position: u8,
+  cached: Holding,
 ) {
   (old_bytes, new_bytes) = two_editions(changes)
   var servers: List<DrawnServer> = copy others
-  servers.insert(Int(position) % (others.size + 1), good_server)
+  servers.insert(Int(position) % (others.size + 1), DrawnServer { ..good_server, cached })
 
   // With nothing to download, a publisher's file of another length shows that the list is stale.
   is_stale = model.missing_ranges(old_bytes, new_bytes, block_size, join_gap).is_empty()
@@ -722,10 +730,8 @@ test "only the publisher's own fresh length makes a list out of date" (
 ) {
   with_tool(() => {
     publish(today)
-    _ = DrawnServer { holds: published, manner: :honest }.set_up("publisher", today)
+    _ = DrawnServer { holds: published, cached, manner: :honest }.set_up("publisher", today)
     _ = DrawnServer { holds: mirrored, manner: :honest }.set_up("mirror", today)
-    if cached.file(today) is some(file) { Peers.cached["publisher"] = file }
-
     Peers.mirror_address = "{peer_address("mirror")}/file"
     var options = "--mirror {Peers.mirror_address} --mirror {peer_address("publisher")}/guest"
     if list_is_at_mirror and mirrored is :intact {

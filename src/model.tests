@@ -38,12 +38,19 @@ fn is_reusable(old_bytes: [u8], new_bytes: [u8], start: Int, block_size: Int) ->
     and old_bytes[before + block_size..].starts_with(block)
 }
 
-// `file` is none if the server answers with 404.
-pub data Server { name: Text, file: List<u8>?, manner: Manner }
+// `file` is none if the server answers with 404. `cached` is what a cache in front of it holds.
+pub data Server { name: Text, file: List<u8>?, cached: List<u8>?, manner: Manner }
 
 // Returns where the good blocks end, in the server's response to a request for this range.
-fn Server.good_up_to(self, range: Span, new_bytes: [u8], block_size: Int) -> Int {
-  file = @file else return range.start
+fn Server.good_up_to(
+  self,
+  range: Span,
+  is_first_try: Bool,
+  new_bytes: [u8],
+  block_size: Int,
+) -> Int {
+  reached = if is_first_try and @cached is not none { @cached } else { @file }
+  file = reached else return range.start
   if file.size != new_bytes.size { return range.start }
 
   sent_end = match @manner {
@@ -74,7 +81,8 @@ pub fn download(ranges: [Span], servers: [Server], new_bytes: [u8], block_size: 
       // Each fault moves on to the next server.
       server = servers[outcome.faults % servers.size]
       outcome.requests.push("{server.name} {start}-{range.end - 1}")
-      reached = server.good_up_to(Span { ..range, start }, new_bytes, block_size)
+      reached =
+        server.good_up_to(Span { ..range, start }, tries < servers.size, new_bytes, block_size)
       tries = if reached > start { 1 } else { tries + 1 }
       start = reached
       if start < range.end { outcome.faults += 1 }
