@@ -12,8 +12,6 @@
   the update fails. An office that trusts a mirror's list can name it by `--list`.
 - **Should a server that ignores ranges be used?** Here it's used only for a range at the file's start,
   so an update can fail though such a mirror has the piece. Using it would download all that comes before.
-- **Should a retry bypass caches?** Here only the list is asked for with `no-cache`. So behind a cache
-  that holds yesterday's file, updates fail until it expires, unless a mirror has the blocks.
 
 ## Rules that must always hold
 1. My old file stays untouched until the new one has the length and checksum that the publisher gave.
@@ -36,6 +34,8 @@
   it stays in use until it fails too. Each fault is a line on standard error.
 - Each server gets three tries at a block, and the list gets three. Within a try, a request that gets
   no answer, a 429, 500, 502, 503 or 504 is sent up to three times. A server may be silent for 30 seconds.
+- A server's first try at a block may come from a cache. Its later ones ask for a fresh copy, as the
+  request for the list does. That header isn't passed on by a redirect to another server.
 - Every try at a block has two minutes, and a second more for each whole KiB in the block. A try at the
   list has two minutes, and a second more for each whole KiB of it that has come, counted after gzip is
   undone. A try that runs out is reported as `it was too slow`. A server that keeps within the limit is

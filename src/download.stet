@@ -33,7 +33,7 @@ pub fn Download.new(client: remote.Client, list: BlockList, servers: Servers) ->
 pub fn Download.block(edit self, index: Size, end: Size) -> Block fails Unavailable {
   require index < end <= @list.blocks.size
   claim if succeeds { @list.has_block(index, result) }
-  claim before remote.Client.open_range(_, address, from, to, _) {
+  claim before remote.Client.open_range(_, address, from, to, _, _) {
     (old @servers).has(address)
       and from == (old @list).offset_of(index)
       and to == (old @list).offset_of(end)
@@ -65,8 +65,10 @@ pub fn Download.block(edit self, index: Size, end: Size) -> Block fails Unavaila
       }
     }
 
+    // A server's first try may come from a cache, but that may be why it failed.
+    is_fresh = tries >= @servers.size
     limit = remote.time_allowed(@list.size_of(index))
-    return remote.in_time(limit, () => @try_block(index, end)) catch fault {
+    return remote.in_time(limit, () => @try_block(index, end, is_fresh)) catch fault {
       if is_interrupted() { break }
       Log.line("blockfetch: {@servers[@current]}, at byte {offset}: {unquoted_line(fault.reason)}")
       @current = (@current + 1) % @servers.size
@@ -83,10 +85,10 @@ spec fn has_read_only_wrong_bytes(list: BlockList, index: Int) -> Bool {
   }
 }
 
-fn Download.try_block(edit self, index: Size, end: Size) -> Block fails Fault {
+fn Download.try_block(edit self, index: Size, end: Size, is_fresh: Bool) -> Block fails Fault {
   require index < end <= @list.blocks.size
 
-  var range = @open.take() else @open_range(index, end)
+  var range = @open.take() else @open_range(index, end, is_fresh)
   block = Block.new(range.read(@list.size_of(index)))
   if not @list.has_block(index, block) {
     fail Fault { reason: "it sent a block that's damaged or from another edition" }
@@ -96,10 +98,16 @@ fn Download.try_block(edit self, index: Size, end: Size) -> Block fails Fault {
   block
 }
 
-fn Download.open_range(self, first: Size, end: Size) -> remote.Range fails Fault {
+fn Download.open_range(self, first: Size, end: Size, is_fresh: Bool) -> remote.Range fails Fault {
   require first < end <= @list.blocks.size
 
-  @client.open_range(@servers[@current], @list.offset_of(first), @list.offset_of(end), @list.length)
+  @client.open_range(
+    @servers[@current],
+    @list.offset_of(first),
+    @list.offset_of(end),
+    @list.length,
+    is_fresh,
+  )
 }
 
 // This has a name so that claims can refer to it.

@@ -642,6 +642,11 @@ test "an update matches a simple model" (
   })
 }
 
+test "a cache's damaged block is asked for afresh from a server that ends early" {
+  server = DrawnServer { holds: :intact, cached: :damaged([0]), manner: :ends_early }
+  with_tool(() => { expect check_update(".", "A", 1, 0, [server]) })
+}
+
 test "a short last block is reused just where it's looked for" {
   with_tool(() => {
     for old_text in ["", "e", "ef", "..ef", "....ef.", ".abcdef.", "abcd.ef.", "abcd.abcdef."] {

@@ -129,17 +129,29 @@ pub fn stated_length(publisher: Url, mirrors: [Url]) -> Int? {
 pub type Range { call: web.Call, arrived: List<u8> = [], used: Size = 0 }
   claim @used <= @arrived.size
 
-// Asks for the bytes from `start` up to `end` of a file that should have `length` bytes.
-pub fn Client.open_range(self, address: Url, start: Size, end: Size, length: Size) -> Range
-    fails Fault {
+// Asks for the bytes from `start` up to `end` of a file that should have `length` bytes. If
+// `is_fresh`, they mustn't come from a cache.
+pub fn Client.open_range(
+  self,
+  address: Url,
+  start: Size,
+  end: Size,
+  length: Size,
+  is_fresh: Bool,
+) -> Range fails Fault {
   require start < end <= length
   claim Client.open.calls.size == 1
   claim before Client.open(_, asked, request) {
-    asked == address and request.headers == [("range", "bytes={start}-{end - 1}")]
+    asked == address
+      and request.headers.size == 1 + Int(is_fresh)
+      and request.headers[0] == ("range", "bytes={start}-{end - 1}")
+      and if is_fresh { request.headers[1] == no_cache }
   }
 
   bytes = "bytes={start}-{end - 1}"
-  request = web.Request { headers: [("range", bytes)], timeout, max_body: system.no_limit }
+  var headers: List<(Str, Str)> = [("range", bytes)]
+  if is_fresh { headers.push(no_cache) }
+  request = web.Request { headers, timeout, max_body: system.no_limit }
   call = @open(address, request)
   check_headers(call.response, start, length)
   Range { call }
