@@ -1,17 +1,7 @@
 # Notes
 
 ## Open questions about the spec
-- **What does the publisher's list look like?** The spec gives no format, so README.md defines one,
-  and an `index` command writes it. A publisher with a format of its own would need another reader.
-- **What makes two ranges the same edition?** Here the list alone defines the edition: a block belongs
-  to it if it has the SHA-256 that the list gives for its place. ETags and dates aren't used, since
-  mirrors don't agree on them. So a stale mirror may supply a block that's the same in both editions,
-  unless it says that its file has another length.
-- **May the list come from a mirror?** Here it may not, because a stale mirror would silently take the
-  office back to an older file. If the publisher's list can't be fetched, or is redirected to a mirror,
-  the update fails. An office that trusts a mirror's list can name it by `--list`.
-- **Should a server that ignores ranges be used?** Here it's used only for a range at the file's start,
-  so an update can fail though such a mirror has the piece. Using it would download all that comes before.
+None.
 
 ## Rules that must always hold
 1. My old file stays untouched until the new one has the length and checksum that the publisher gave.
@@ -19,15 +9,22 @@
 3. I never get a file that mixes two editions.
 4. I don't download what my old file already holds, even at a shifted position, except for a small
    gap between two missing ranges.
-5. One bad server doesn't stop my update if a mirror has the piece.
+5. One bad server doesn't stop my update if a mirror that serves ranges has the piece.
 6. The reused and downloaded bytes that I'm told of add up to the new file's length.
 7. `index` never destroys a file that isn't a list.
 8. No server can keep an update waiting without end.
 9. Two updates of one file never run at once.
 
 ## Other rules that a user would notice
-- `index` writes to standard output or standard error, by its name in /dev, whatever file that's
-  redirected to. It doesn't write to a named pipe, or over a file that it may not read.
+- The list's format is our own, and README.md gives it.
+- The list alone defines an edition: a block belongs to it if it has the SHA-256 that the list gives for
+  its place. ETags and dates aren't used. So a stale mirror may supply a block that's the same in both
+  editions, unless it says that its file has another length.
+- The list never comes from a mirror, unless `--list` names one. If the publisher's list can't be
+  fetched, or is redirected to a mirror, the update fails.
+- A server that ignores ranges is a bad server. It's used only for a range at the file's start.
+- `index` writes to a device, and to standard output or standard error by its name in /dev, whatever
+  that leads to. It doesn't write to a named pipe, or over a file that it may not read.
 - The report counts bytes of the new file. A joined gap counts as downloaded, and the list and any
   bad bytes that were thrown away don't count.
 - The publisher is asked first. After a fault, the next server is asked for the rest of the range, and
