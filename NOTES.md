@@ -1,7 +1,9 @@
 # Notes
 
 ## Open questions about the spec
-None.
+- Is the N of `kept N downloaded bytes` what this update added, or all that's kept? It's taken as what
+  this update added, since older bytes may be damaged or of no use. So a retry that downloads nothing
+  prints no such line, though the earlier bytes are still kept.
 
 ## Rules that must always hold
 1. My old file stays untouched until the new one has the length and checksum that the publisher gave.
@@ -14,6 +16,9 @@ None.
 7. `index` never destroys a file that isn't a list.
 8. No server can keep an update waiting without end.
 9. Two updates of one file never run at once.
+10. I don't download again a full block that's kept intact, except in a small gap between missing ranges.
+11. Nothing that's kept ever puts a wrong byte, or another edition's, in my file.
+12. An update changes only my file and its own files beside it.
 
 ## Other rules that a user would notice
 - The list's format is our own, and README.md gives it.
@@ -26,7 +31,8 @@ None.
 - `index` writes to a device, and to standard output or standard error by its name in /dev, whatever
   that leads to. It doesn't write to a named pipe, or over a file that it may not read.
 - The report counts bytes of the new file. A joined gap counts as downloaded, and the list and any
-  bad bytes that were thrown away don't count.
+  bad bytes that were thrown away don't count. A block that's both kept and in my old file is taken from
+  the old file, and isn't counted as kept.
 - The publisher is asked first. After a fault, the next server is asked for the rest of the range, and
   it stays in use until it fails too. Each fault is a line on standard error.
 - Each server gets three tries at a block, and the list gets three. Within a try, a request that gets
@@ -41,7 +47,7 @@ None.
   counts, and not with an `Age` above 0, with a `Content-Encoding`, or after a redirect to a mirror or
   to any other server.
 - If the publisher replaces the file during an update, and no mirror has the blocks still needed, the
-  update fails. A failed update keeps nothing, and the next one starts from the new list.
+  update fails. The next one starts from the new list.
 - A response that has only the start of a range is a fault, but its whole blocks are kept. So a server
   that never sends a whole block at once is of no use.
 - Redirects are followed, up to five, but only to servers that the command line names, and for the list
@@ -51,10 +57,24 @@ None.
 - A short last block is only looked for at the old file's end, at its own offset, and after the block
   before it. Otherwise it's downloaded.
 - A block is downloaded once its rolling checksum has matched the wrong bytes 16 times in the old file.
+- What's kept is searched as the old file is, so the two rules above hold there too. Kept blocks count as
+  held, for joining ranges and for having nothing to download.
 - If a block of the old file changes between being found and being copied, the update fails.
+  A kept block that changes then, or can't be read, is downloaded by a request of its own.
 - The file is rewritten even if it was up to date, and keeps its permissions.
 - The lock's file is beside the file that a symbolic link leads to, and any user may write it. If FILE's
   name has over 239 bytes, the lock's has its SHA-256 in its place. Two hard links count as two files,
   since an update replaces only one of them. On a disk without locks, an update fails.
+- The kept file is placed and named as the lock's is. It's made at the first downloaded block, and only
+  its owner may read it. That's the user who runs the update, or under root the owner of my file.
+- The kept file isn't synced, so a power cut may lose any of it.
+- Trouble with the kept file is one warning, and never fails an update. A symbolic link, a folder or a
+  device in its place isn't used. One that has a second hard link or another owner is read, but isn't
+  added to or trimmed. A successful update removes any of those but a folder.
+- Keeping stops, with that warning, before it would take the disk space that the new file needs.
+- Kept bytes are dropped only when there would be more than twice the edition's length. Then one copy of
+  each of the edition's blocks stays, even if my old file holds it too.
+- An update that's locked out, or gets no list, leaves what's kept as it is. But `--no-resume` discards it
+  before asking for the list.
 - If the report can't be printed, the exit code is 101, though the file has been updated.
 - Ctrl-C, SIGTERM and SIGHUP remove the unfinished copy. After a kill, the next update removes it.
