@@ -3,7 +3,10 @@ stet 55 sha384:26ddffcae810c9e652173bd82c143449b901fbec22662ef3d37be99e9c436ea6b
 // All that this program may access. If its code needs more, stet check says what to add.
 limits src/main.stet
   may read $1
-  // An update's lock is beside $2, or beside the file that it links to, and a limit can't name either.
-  // So claims in src/main.stet say what's changed.
+  // An update's own files are beside $2, or beside the file that it links to, and a limit can't name
+  // either. So only these modules may change files, and their claims give the path of each change.
   may edit anything
+  only src/index, src/lock, src/new_file may use files except files.read
+  only src/own_files may use file_details.resolve_link, system.Path.parent
+  nobody may use other opt-outs
   may connect to $1, $--list, each $--mirror

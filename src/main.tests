@@ -877,6 +877,44 @@ test "different files in one folder are updated together" {
   })
 }
 
+// ## Other files
+
+// Everything on the disk, with its mode, owner and contents.
+fn all_files() -> Map<Text, Text> {
+  main_host().run_function(() => {
+    var files = Map<Text, Text>()
+    for entry in io.walk("/here", _ => true) catch e { panic("can't list the disk: {e}") } {
+      details = (file_details.metadata(entry.path, false) catch _ { none }) else continue
+      contents = if details.kind is :file {
+        io.read_text(entry.path) catch _ { "?" }
+      } else {
+        ""
+      }
+
+      files[entry.name] = "{details.mode} {details.user} {contents}"
+    }
+
+    files
+  })
+}
+
+test "an update changes only the file and its own files, however it's named" {
+  with_office(() => {
+    make_links()
+    for name in ["file.bak", "file.lock", "folder/file", "link.blockfetch-lock"] {
+      write_file(name, "unrelated")
+    }
+
+    Peers.files["publisher"] = concat([each(today, today.replace("3333", "????"))])
+    before = all_files()
+    _ = run_command(update_of(each(Spelling.all).path))
+    var after = all_files()
+    after["file"] = before["file"]
+    expect after.swap_remove("file.blockfetch-lock") is not none
+    expect after == before
+  })
+}
+
 // ## Failures
 
 test "whatever fails, the file is yesterday's or today's" {

@@ -5,6 +5,7 @@ import ./download { Download }
 import ./lock
 import ./new_file { Totals }
 import ./old_file { OldFile }
+import ./own_files
 import ./plan
 import ./remote
 import ./search
@@ -31,7 +32,8 @@ pub fn run(job: Job) -> Totals {
   ]
 
   // The list is fetched under the file's lock, so it's no older than the last update's.
-  claim before lock.acquire(path) { path == job.file }
+  claim before own_files.of(path) { path == job.file }
+  claim before lock.acquire(path, own) { path == job.file and last own_files.of returned own }
   claim before remote.Client.fetch_list(_, _) { lock.acquire(path: job.file) returned _ }
 
   // An update has one list, which is the publisher's, and saves that edition once.
@@ -112,7 +114,8 @@ pub fn run(job: Job) -> Totals {
     any new_file.save(_, list, pieces, _) returned _ { result.is_right(list, pieces) }
   }
 
-  _lock = lock.acquire(job.file)
+  own = own_files.of(job.file)
+  _lock = lock.acquire(job.file, own)
   old_copy = old_file.open(job.file)
 
   // Nothing checks the list, so it can't come from a mirror, which may have an older one.
