@@ -80,7 +80,7 @@ fn make_job(url: cli.Setting, file: Path, options: UpdateOptions) -> update.Job 
 fn run_update(job: update.Job) -> u8 {
   claim never uses files except [update.run]
   claim update.run.calls.size <= 1
-  claim before update.run(given) { given == job }
+  claim before update.run(given, _) { given == job }
 
   // Success is reported just when the update succeeded, and with its own counts.
   claim (result == 0) == (update.run returned _)
@@ -93,9 +93,10 @@ fn run_update(job: update.Job) -> u8 {
 
   // The pool is quiet because each failed request is reported in this program's own words.
   with Http = client.new_pool(quiet: true) {
-    totals = update.run(job) catch e {
-      if tasks.is_canceled() { return io.report(not_available, "blockfetch: interrupted") }
-      return match e {
+    var kept_bytes: Size = 0
+    totals = update.run(job, edit kept_bytes) catch e {
+      exit_code = match e {
+        _ if tasks.is_canceled() => io.report(not_available, "blockfetch: interrupted")
         lock.Busy(_) => io.report(file_failed, "blockfetch: the file is already being updated")
         update.NoList(no_list) => io.report(
           not_available,
@@ -114,6 +115,12 @@ fn run_update(job: update.Job) -> u8 {
           io.report(file_failed, "blockfetch: the old file changed during the update")
         io.Error(reason) => io.report(file_failed, "blockfetch: {reason}")
       }
+
+      if kept_bytes > 0 {
+        Log.line("blockfetch: kept {kept_bytes} downloaded bytes for the next update")
+      }
+
+      return exit_code
     }
 
     Console.print("reused {totals.reused} bytes, downloaded {totals.downloaded} bytes")

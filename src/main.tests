@@ -1,6 +1,9 @@
 // These tests run the real main on a simulated machine.
+import codec
 import file_details
 import io
+import sha256
+import unix
 import server/scenarios {
   CommandResult, Peers, check_all_or_nothing, peer_address, read_file, read_file_bytes, run_command,
   set_peer, write_file, check_concurrent, start_command, wait, main_host, set_disk_fault,
@@ -614,10 +617,14 @@ fn check_update(
     return false
   }
 
-  expect outcome.stderr.count("\n") == expected.faults + Int(expected.stuck_at is not none)
   if expected.stuck_at is some(offset) {
+    kept = model.bytes_before(offset, ranges, new_bytes)
     expect outcome.exit_code == 1 and outcome.stdout == ""
-    expect outcome.stderr.ends_with("no server has a good block at byte {offset}\n")
+    expect outcome.stderr.count("\n") == expected.faults + 1 + Int(kept.size > 0)
+    expect outcome.stderr.ends_with(
+      "no server has a good block at byte {offset}\n" + kept_line(kept.size)
+    )
+    expect (read_file_bytes(kept_file) else []) == kept
     expect read_file_bytes("file") == old_bytes
     return false
   }
@@ -625,7 +632,8 @@ fn check_update(
   downloaded = ranges.sum(range => range.end - range.start)
   expect outcome.exit_code == 0
     and outcome.stdout == report(new_bytes.size - downloaded, downloaded)
-  expect read_file_bytes("file") == new_bytes
+  expect outcome.stderr.count("\n") == expected.faults
+  expect read_file_bytes("file") == new_bytes and read_file(kept_file) is none
   true
 }
 
@@ -877,6 +885,149 @@ test "different files in one folder are updated together" {
   })
 }
 
+// ## Keeping
+
+const kept_file = "file.blockfetch-kept"
+const edition = "AAAACCCCDDDDBBBBEEEE"
+
+fn kept_line(size: Int) -> Text {
+  if size == 0 {
+    ""
+  } else {
+    "blockfetch: kept {size} downloaded bytes for the next update\n"
+  }
+}
+
+// Publishes a file, of which nobody serves the blocks that have the letter E.
+fn publish_with_outage(file: Str) {
+  publish(file)
+  Peers.files["publisher"] = concat([file.replace("E", "?")])
+}
+
+// Runs a scene in which an update has failed after downloading CCCC and DDDD.
+fn after_outage(scene: fn()) {
+  with_tool(() => {
+    write_file("file", "AAAABBBB")
+    publish_with_outage(edition)
+    outcome = update_with("--join-gap 0")
+    expect outcome.exit_code == 1 and outcome.stdout == ""
+    expect outcome.stderr.ends_with("no server has a good block at byte 16\n" + kept_line(8))
+    expect read_file("file") == "AAAABBBB" and read_file(kept_file) == "CCCCDDDD"
+    Peers.requests = []
+    scene()
+  })
+}
+
+// Reads or changes the simulated disk.
+fn on_disk<R>(work: fn() -> R fails io.Error) -> R {
+  main_host().run_function(() => work() catch e { panic("the disk failed: {e}") })
+}
+
+fn details_of(path: Path) -> unix.Metadata? { on_disk(() => file_details.metadata(path, false)) }
+
+test "a failed update keeps its good blocks, and a successful one leaves nothing" {
+  after_outage(() => {
+    publish(edition)
+    expect update_with("").exit_code == 0
+    expect read_file("file") == edition and read_file(kept_file) is none
+  })
+}
+
+test "an update that's locked out, or gets no list, leaves what's kept" {
+  after_outage(() => {
+    Peers.list = "<html>"
+    set_peer("publisher", :slow(10s))
+    first = start_command(update_command(""))
+    wait(5s)
+    expect update_with("") == kept_out
+    expect first.wait_for_exit(5m) == 1 and not first.stderr().contains("kept")
+    expect read_file(kept_file) == "CCCCDDDD"
+  })
+}
+
+test "what's kept outlasts a signal and a kill" {
+  signal = each(unix.SignalKind.int, :term, :hup, :kill)
+  scenarios.run(main, autostart: false, beside: () => serve_drips(today, 1s), () => {
+    publish(today)
+    list = "{peer_address("publisher")}/file.blocks"
+    process = start_command("update {dripping_address}/file file --list {list}")
+    wait(10.5s)
+    process.signal(signal)
+    expect process.wait_for_exit(1s) is not none
+    expect process.stderr()
+      == if signal is :kill { "" } else { "blockfetch: interrupted\n" + kept_line(8) }
+    expect read_file(kept_file) == "1111aaaa" and read_file("file") is none
+  })
+}
+
+test "the kept file of a long name is named as its lock is" {
+  with_tool(() => {
+    name = "x".repeat(each(239, 240))
+    publish_with_outage(edition)
+    expect run_command(update_of(name)).stderr.ends_with(kept_line(16))
+    stem = if name.size == 239 { name } else { codec.hex(sha256.sha256(name)) }
+    expect on_disk(() => io.list_names(".")).filter(found => found.contains("blockfetch"))
+      == ["{stem}.blockfetch-kept", "{stem}.blockfetch-lock"]
+  })
+}
+
+test "only the file's owner can read what's kept" {
+  with_tool(() => {
+    write_file("file", "AAAABBBB")
+    if each(false, true) { write_file(kept_file, "readable by all") }
+    had_none = read_file(kept_file) is none
+    on_disk(() => {
+      file_details.chmod("file", 0o640)
+      file_details.chown("file", 1000, 1000)
+    })
+
+    publish_with_outage(edition)
+    expect update_with("--join-gap 0").stderr.ends_with(kept_line(8))
+    expect details_of("file.blockfetch-kept") is some(kept)
+      and kept.mode == 0o600
+      and kept.user == if had_none { 1000 } else { 0 }
+  })
+}
+
+// Something in the kept file's place that mustn't be written to.
+type Planted = link | dangling_link | hard_link | folder | pipe | strangers_file
+
+fn plant(planted: Planted) {
+  write_file("other", "unrelated")
+  on_disk(() => match planted {
+    :link => file_details.make_symlink("other", "file.blockfetch-kept")
+    :dangling_link => file_details.make_symlink("gone", "file.blockfetch-kept")
+    :hard_link => file_details.make_hard_link("other", "file.blockfetch-kept")
+    :folder => io.make_folders("file.blockfetch-kept")
+    :pipe => file_details.make_pipe("file.blockfetch-kept", 0o666)
+    :strangers_file => {
+      io.save("file.blockfetch-kept", "planted")
+      file_details.chown("file.blockfetch-kept", 666, 666)
+    }
+  })
+}
+
+test "what's planted in the kept file's place gets one warning, and isn't written to" {
+  with_tool(() => {
+    planted = each(Planted.all)
+    plant(planted)
+    write_file("file", "AAAABBBB")
+    write_file("file.blockfetch-lock", "")
+    before = all_files()
+    publish_with_outage(edition)
+    failed = update_with("")
+    expect failed.stderr.count("warning") == 1 and failed.stderr.ends_with("at byte 16\n")
+    expect all_files() == before
+
+    publish(edition)
+    outcome = update_with("--join-gap 0")
+    expect outcome.stdout == report(8, 12) and read_file("file") == edition
+    expect outcome.stderr.count("\n") == 1 and outcome.stderr.contains("warning")
+    expect all_files()["other"] == before["other"]
+    expect (details_of("file.blockfetch-kept") is none) == (planted is not :folder)
+  })
+}
+
 // ## Other files
 
 // Everything on the disk, with its mode, owner and contents.
@@ -911,6 +1062,7 @@ test "an update changes only the file and its own files, however it's named" {
     var after = all_files()
     after["file"] = before["file"]
     expect after.swap_remove("file.blockfetch-lock") is not none
+    _ = after.swap_remove("file.blockfetch-kept")
     expect after == before
   })
 }

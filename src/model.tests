@@ -91,3 +91,8 @@ pub fn download(ranges: [Span], servers: [Server], new_bytes: [u8], block_size: 
 
   outcome
 }
+
+// Returns what has been downloaded by the time that an update gets to this offset.
+pub fn bytes_before(offset: Int, ranges: [Span], new_bytes: [u8]) -> List<u8> {
+  ranges.flat_map(range => copy new_bytes[min(range.start, offset)..min(range.end, offset)])
+}

@@ -3,6 +3,7 @@ import file_changes { Writer, save_by_writer }
 import io
 import sha256
 import ./block_list { Block, BlockList }
+import ./kept { Kept }
 import ./plan { Piece, Plan }
 
 // Bytes of the new file, by where they came from.
@@ -36,7 +37,7 @@ pub fn save<E>(
   plan: Plan,
   supply: fn(Piece, Size) -> Block fails E | io.Error,
 ) -> Totals fails E | Mismatch | io.Error {
-  claim never uses files except [files.read, save_by_writer, assemble]
+  claim never uses files except [files.read, save_by_writer, assemble, Kept.add]
   claim save_by_writer.calls.size <= 1
   claim before save_by_writer(target, durable, _) { target == path and durable }
   claim if succeeds { save_by_writer returned _ }
@@ -77,7 +78,7 @@ fn assemble<E>(
   edit out: Writer,
 ) -> Totals fails E | Mismatch | io.Error {
   require plan.block_count == list.blocks.size, out.position() == 0
-  claim never uses files except [files.read, Writer.add]
+  claim never uses files except [files.read, Writer.add, Kept.add]
 
   // Each block is written once, in its place, and only if it's the one that this edition has there.
   claim before Writer.add(writer, bytes) {

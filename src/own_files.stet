@@ -7,11 +7,13 @@ import sha256
 import ./old_file
 
 const lock_suffix: Literal = ".blockfetch-lock"
+const kept_suffix: Literal = ".blockfetch-kept"
 const max_name_size = 255
 
 // `target` is the file that's updated, after following any symbolic link.
-pub type OwnFiles { pub readonly target: Path, pub readonly lock: Path }
+pub type OwnFiles { pub readonly target: Path, pub readonly lock: Path, pub readonly kept: Path }
   claim @lock == own_path(@target, ".blockfetch-lock")
+  claim @kept == own_path(@target, ".blockfetch-kept")
 
 // The name that NOTES.md gives such a file. Only claims use this. It would be a spec function, if
 // one could write a path.
@@ -29,7 +31,7 @@ pub fn of(file: Path) -> OwnFiles fails io.Error {
 
   _ = old_file.exists(file)  // Nothing is left beside a folder or a device.
   target = file_details.resolve_link(file)
-  OwnFiles { target, lock: beside(target, lock_suffix) }
+  OwnFiles { target, lock: beside(target, lock_suffix), kept: beside(target, kept_suffix) }
 }
 
 // A name that has no room for the suffix is replaced by its hash.

@@ -2,6 +2,7 @@
 import web
 import ./block_list { Block, BlockList }
 import ./download { Download }
+import ./kept { Kept }
 import ./lock
 import ./new_file { Totals }
 import ./old_file { OldFile }
@@ -22,8 +23,9 @@ pub data NoList { fault: remote.Fault }
 // The list is for a file of `listed` bytes, and the publisher says that its file has `stated`.
 pub data StaleList { listed: Size, stated: Int }
 
-pub fn run(job: Job) -> Totals {
-  claim never uses files except [files.read, lock.acquire, new_file.save]
+// `kept_bytes` counts the downloaded bytes that it keeps, which stay only if it fails.
+pub fn run(job: Job, edit kept_bytes: Size) -> Totals {
+  claim never uses files except [files.read, lock.acquire, new_file.save, Kept.add, Kept.discard]
   claim never uses network except [
     web.Http.close,
     remote.Client.fetch_list,
@@ -116,6 +118,7 @@ pub fn run(job: Job) -> Totals {
 
   own = own_files.of(job.file)
   _lock = lock.acquire(job.file, own)
+  var kept = Kept.new(own)
   old_copy = old_file.open(job.file)
 
   // Nothing checks the list, so it can't come from a mirror, which may have an older one.
@@ -134,7 +137,7 @@ pub fn run(job: Job) -> Totals {
 
   client = remote.Client.new(job.servers + [job.list])
   var missing = Download.new(client, list, job.servers)
-  new_file.save(job.file, list, planned, (piece, index) => {
+  totals = new_file.save(job.file, list, planned, (piece, index) => {
     // A block really comes from where its piece says, which is how it's counted.
     claim if piece.source is :server {
       OldFile.read never called
@@ -151,7 +154,11 @@ pub fn run(job: Job) -> Totals {
     }
 
     match piece.source {
-      :server => missing.block(index, piece.end)
+      :server => {
+        block = missing.block(index, piece.end)
+        if kept.add(block) { kept_bytes += block.bytes.size }
+        block
+      }
       :old_file(offset) => {
         var bytes = List.filled(list.size_of(index), u8(0))
         old_copy.read(offset, edit bytes)
@@ -159,6 +166,9 @@ pub fn run(job: Job) -> Totals {
       }
     }
   })
+
+  kept.discard()
+  totals
 }
 
 // The piece neither starts nor ends with a block that could be reused, and a run of those inside it

@@ -5,9 +5,11 @@ import os
 import re
 import subprocess
 import threading
+import time
 
 PROGRAM = os.environ["PROGRAM"]
 MB = 1 << 20
+KEPT = "office/data.blockfetch-kept"
 connections = set()
 paused, resume = threading.Event(), threading.Event()
 
@@ -86,6 +88,13 @@ def read(path):
 
 def has_no_leftovers():
     return sorted(os.listdir("office")) == ["data", "data.blockfetch-lock"]
+
+
+def wait_until_kept(size):
+    deadline = time.monotonic() + 60
+    while not os.path.exists(KEPT) or os.path.getsize(KEPT) != size:
+        assert time.monotonic() < deadline
+        time.sleep(0.01)
 
 
 def publish(old, new, *options):

@@ -5,7 +5,7 @@ import random
 import signal
 import subprocess
 
-from harness import MB, PROGRAM, URL, connections, has_no_leftovers, paused, publish, read, resume, serve, start_update, update, write
+from harness import KEPT, MB, PROGRAM, URL, connections, has_no_leftovers, paused, publish, read, resume, serve, start_update, update, wait_until_kept, write
 
 MIRROR, LISTS = serve(1), serve(2)
 
@@ -28,17 +28,21 @@ os.chmod("office/data", 0o640)
 assert update("breaks", "--mirror", f"{MIRROR}/good/data", "--list", f"{LISTS}/good/data.blocks") == MB
 assert os.stat("office/data").st_mode & 0o777 == 0o640
 
-# A signal leaves the old file, and nothing beside it but the lock's.
+# A signal leaves the old file, and nothing beside it but the lock's and what's kept.
 publish(old, new)
 process = start_paused_update()
+wait_until_kept(MB // 2)
 process.send_signal(signal.SIGTERM)
-assert process.communicate() == ("", "blockfetch: interrupted\n")
+assert process.communicate() == ("", f"blockfetch: interrupted\nblockfetch: kept {MB // 2} downloaded bytes for the next update\n")
 assert process.returncode == -signal.SIGTERM
+assert read(KEPT) == new[: MB // 2] and os.stat(KEPT).st_mode & 0o777 == 0o600
+os.remove(KEPT)
 assert read("office/data") == old and has_no_leftovers()
 resume.set()
 
 # After a kill, the next update clears up.
 process = start_paused_update()
+wait_until_kept(MB // 2)
 process.kill()
 process.communicate()
 assert read("office/data") == old
@@ -69,8 +73,12 @@ publish(old, new)
 process = start_paused_update()
 write("office/data", bytes(MB))
 resume.set()
-assert process.communicate() == ("", "blockfetch: the old file changed during the update\n")
+assert process.communicate() == (
+    "",
+    f"blockfetch: the old file changed during the update\nblockfetch: kept {MB} downloaded bytes for the next update\n",
+)
 assert process.returncode == 3 and read("office/data") == bytes(MB)
+os.remove(KEPT)
 
 # A forgotten index is noticed, even if the new file is far too large to fetch.
 publish(old, old)
