@@ -5,20 +5,53 @@ import file_details
 import io
 import tasks
 import unix { Process }
-import ./block_list { Block }
+import ./block_list { Block, BlockList }
+import ./old_file { OldFile }
 import ./own_files { OwnFiles }
+import ./search
 
 // The file is made at the first block, so an update that downloads nothing leaves none.
 type Output = not_open | open(io.File) | stopped
 
+// `earlier` is the file as earlier updates left it, and `places` says where it has each block.
 pub type Kept {
   pub readonly own: read OwnFiles,
+  earlier: OldFile? = none,
+  pub readonly places: List<Size?> = [],
   output: Output = :not_open,
   size: Size = 0,
   has_warned: Bool = false,
 }
 
 pub fn Kept.new(own: OwnFiles) -> Kept { Kept { own } }
+
+// Finds this edition's blocks in what's kept. It fails only if it's interrupted.
+pub fn Kept.find_blocks(edit self, list: BlockList) fails io.Error {
+  @places = List.filled(list.blocks.size, none)
+  @search(list) catch e {
+    if tasks.is_canceled() { fail e }
+    @warn(e)
+  }
+}
+
+fn Kept.search(edit self, list: BlockList) fails io.Error {
+  if not is_there(@own.kept) { return }
+  earlier = old_file.open(@own.kept)
+  @places = search.find_blocks(list, earlier)
+  @earlier = earlier
+}
+
+// Returns what's now where a block was found, which is nothing if it can't be read.
+pub fn Kept.read(edit self, list: BlockList, index: Size) -> Block {
+  (some(earlier), some(at)) = (@earlier, @places[index]) else panic("the block wasn't found")
+  var bytes = List.filled(list.size_of(index), u8(0))
+  earlier.read(at, edit bytes) catch e {
+    @warn(e)
+    bytes.clear()
+  }
+
+  Block.new(bytes)
+}
 
 // Returns whether the block was kept. It's written at once, so that a kill can't lose it.
 pub fn Kept.add(edit self, block: Block) -> Bool {
@@ -38,9 +71,10 @@ fn Kept.append(edit self, bytes: [u8]) -> Bool fails io.Error {
 }
 
 fn Kept.open_output(edit self) fails io.Error {
-  file = io.create_new(@own.kept, replacing: @own.target) catch io.Error { reason: :exists, .. } {
-    refuse_odd_file(@own.kept)
+  file = if is_there(@own.kept) {
     io.open_to_write(@own.kept, create: false)
+  } else {
+    io.create_new(@own.kept, replacing: @own.target)
   }
 
   make_private(file, @own)
@@ -48,10 +82,11 @@ fn Kept.open_output(edit self) fails io.Error {
   @output = :open(file)
 }
 
-fn refuse_odd_file(path: Path) fails io.Error {
-  if io.stat_no_follow(path) is some(stat) and stat.kind is not :file {
-    fail io.error(path, :not_file)
-  }
+// Fails if something other than an ordinary file is there, even a link to one.
+fn is_there(path: Path) -> Bool fails io.Error {
+  stat = io.stat_no_follow(path) else return false
+  if stat.kind is not :file { fail io.error(path, :not_file) }
+  true
 }
 
 // Fails if a write to the file could change another one, or could be read by a stranger.

@@ -84,10 +84,19 @@ fn run_update(job: update.Job) -> u8 {
 
   // Success is reported just when the update succeeded, and with its own counts.
   claim (result == 0) == (update.run returned _)
-  claim if result == 0 { Console.print.calls.size == 1 }
+  claim if result == 0 {
+    any update.run returned totals {
+      Console.print.calls.size == if totals.kept > 0 { 2 } else { 1 }
+    }
+  }
+
   claim before Console.print(line) {
     any update.run returned totals {
-      line == "reused {totals.reused} bytes, downloaded {totals.downloaded} bytes"
+      if Console.print.calls.size == 0 {
+        line == "reused {totals.reused} bytes, downloaded {totals.downloaded} bytes"
+      } else {
+        line == "{totals.kept} of the reused bytes were kept from an earlier update"
+      }
     }
   }
 
@@ -124,6 +133,10 @@ fn run_update(job: update.Job) -> u8 {
     }
 
     Console.print("reused {totals.reused} bytes, downloaded {totals.downloaded} bytes")
+    if totals.kept > 0 {
+      Console.print("{totals.kept} of the reused bytes were kept from an earlier update")
+    }
+
     0
   }
 }

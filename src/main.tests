@@ -152,8 +152,13 @@ fn update_command(options: Str) -> Text { "update {peer_address("publisher")}/fi
 
 fn update_with(options: Str) -> CommandResult { run_command(update_command(options)) }
 
-fn report(reused: Int, downloaded: Int) -> Text {
+fn report(reused: Int, downloaded: Int, kept: Int = 0) -> Text {
   "reused {reused} bytes, downloaded {downloaded} bytes\n"
+    + if kept > 0 {
+      "{kept} of the reused bytes were kept from an earlier update\n"
+    } else {
+      ""
+    }
 }
 
 fn expect_refusal(outcome: CommandResult, exit_code: Int, reason: Str) {
@@ -606,7 +611,8 @@ fn check_update(
     if at > 0 { options.add(" --mirror {peer_address(name)}/file") }
   }
 
-  ranges = model.missing_ranges(old_bytes, new_bytes, block_size, join_gap)
+  had_kept = read_file_bytes(kept_file) else []
+  ranges = model.missing_ranges(old_bytes, had_kept, new_bytes, block_size, join_gap)
   expected = model.download(ranges, servers, new_bytes, block_size)
   outcome = update_with(options)
   expect Peers.requests == expected.requests
@@ -624,14 +630,15 @@ fn check_update(
     expect outcome.stderr.ends_with(
       "no server has a good block at byte {offset}\n" + kept_line(kept.size)
     )
-    expect (read_file_bytes(kept_file) else []) == kept
+    expect (read_file_bytes(kept_file) else []) == had_kept + kept
     expect read_file_bytes("file") == old_bytes
     return false
   }
 
   downloaded = ranges.sum(range => range.end - range.start)
+  kept_used = model.kept_bytes_used(old_bytes, ranges, new_bytes, block_size)
   expect outcome.exit_code == 0
-    and outcome.stdout == report(new_bytes.size - downloaded, downloaded)
+    and outcome.stdout == report(new_bytes.size - downloaded, downloaded, kept_used)
   expect outcome.stderr.count("\n") == expected.faults
   expect read_file_bytes("file") == new_bytes and read_file(kept_file) is none
   true
@@ -705,7 +712,7 @@ test "one good server is enough, wherever it is and whatever its cache holds" (
   servers.insert(Int(position) % (others.size + 1), DrawnServer { ..good_server, cached })
 
   // With nothing to download, a publisher's file of another length shows that the list is stale.
-  is_stale = model.missing_ranges(old_bytes, new_bytes, block_size, join_gap).is_empty()
+  is_stale = model.missing_ranges(old_bytes, [], new_bytes, block_size, join_gap).is_empty()
     and servers[0].holds.file(new_bytes) is some(file)
     and file.size != new_bytes.size
   with_tool(() => {
@@ -1028,6 +1035,161 @@ test "what's planted in the kept file's place gets one warning, and isn't writte
   })
 }
 
+// ## Carrying on
+
+test "a retry asks only for what wasn't kept" {
+  after_outage(() => {
+    publish(edition)
+    expect update_with("--join-gap 0") == CommandResult { stdout: report(16, 4, kept: 8) }
+    expect Peers.requests == ["publisher 16-19"] and read_file("file") == edition
+  })
+}
+
+test "kept bytes serve a shifted edition, or another block size" {
+  (file, block_size, expected) = each(
+    ("xxxCCCCDDDDy", 4, report(4, 8, kept: 4)),
+    (edition, 2, report(16, 4, kept: 8)),
+    (edition, 6, report(6, 14, kept: 6)),
+    ("CCCCDDDD", 8, report(8, 0, kept: 8)),
+  )
+  after_outage(() => {
+    publish(file, block_size)
+    expect update_with("--join-gap 0") == CommandResult { stdout: expected }
+    expect read_file("file") == file
+  })
+}
+
+test "a kept block that the old file holds too isn't counted as kept" {
+  after_outage(() => {
+    write_file("file", "AAAABBBBCCCC")
+    publish(edition)
+    expect update_with("--join-gap 0") == CommandResult { stdout: report(16, 4, kept: 4) }
+  })
+}
+
+test "kept blocks in a small gap are downloaded with their neighbors" {
+  after_outage(() => {
+    publish("1111CCCC2222DDDDAAAA3333")
+    expect update_with("--join-gap 4") == CommandResult { stdout: report(8, 16, kept: 4) }
+    expect Peers.requests == ["publisher 0-11", "publisher 20-23"]
+  })
+}
+
+test "a stale list is noticed when all that's missing is kept" {
+  after_outage(() => {
+    publish("AAAACCCC")
+    Peers.files["publisher"] = concat([edition])
+    expect update_with("") == out_of_date(8, 20)
+    expect read_file(kept_file) == "CCCCDDDD"
+  })
+}
+
+test "a first download gets there on a line that keeps failing" {
+  with_tool(() => {
+    file = "0000111122223333444"
+    publish(file)
+    for served in [4, 8, 12, 16] {
+      Peers.files["publisher"] = concat([file[..served].pad_end(file.size)])
+      expect update_with("").stderr.ends_with("at byte {served}\n" + kept_line(4))
+    }
+
+    publish(file)
+    expect update_with("") == CommandResult { stdout: report(16, 3, kept: 16) }
+  })
+}
+
+test "kept bytes that are damaged, cut short or something else only cost a download" {
+  (contents, used) = each(("CC?CDDDD", 4), ("CCCCDD", 4), ("", 0), ("<html>", 0))
+  after_outage(() => {
+    write_file(kept_file, contents)
+    publish(edition)
+    expect update_with("--join-gap 0")
+      == CommandResult { stdout: report(8 + used, 12 - used, kept: used) }
+    expect read_file("file") == edition and read_file(kept_file) is none
+  })
+}
+
+test "a kept block that's damaged or cut off after it was found is downloaded" {
+  (contents, warnings) = each(("CCCCD?DD", 0), ("CCCCD", 1))
+  after_outage(() => {
+    publish("DDDDCCCC")
+    set_peer("publisher", :slow(10s))
+    process = start_command(update_command(""))
+    wait(15s)  // It's now waiting for the file's length.
+    write_file(kept_file, contents)
+    expect process.wait_for_exit(1m) == 0 and process.stdout() == report(4, 4, kept: 4)
+    expect Peers.requests == ["publisher 0-3"]
+    expect read_file("file") == "DDDDCCCC" and process.stderr().count("\n") == warnings
+  })
+}
+
+test "a kept file that can't be read gets one warning" {
+  after_outage(() => {
+    on_disk(() => file_details.chmod("file.blockfetch-kept", 0))
+    publish(edition)
+    outcome = update_with("--join-gap 0")
+    expect outcome.stdout == report(8, 12) and read_file("file") == edition
+    expect outcome.stderr
+      == "blockfetch: warning: going on without the kept file: "
+        + "\"file.blockfetch-kept\": access is denied\n"
+    expect read_file(kept_file) is none
+  })
+}
+
+// One night's edition, of which the server's copy is damaged at these positions.
+data Night {
+  letters: List<Letter>,
+  block_size: SmallBlockSize,
+  join_gap: JoinGap,
+  damage: List<u8>,
+}
+
+type Nights = List<Night> where it.size <= 5
+
+test "updates night after night match the model, whatever was kept" (
+  old_letters: List<Letter>,
+  kept_letters: List<Letter>,
+  nights: Nights,
+) {
+  with_tool(() => {
+    write_file("file", spell(old_letters))
+    write_file(kept_file, spell(kept_letters))
+    for night in nights {
+      old_bytes = read_file_bytes("file") else []
+      server = DrawnServer { holds: :damaged(night.damage), manner: :honest }
+      _ = check_update(old_bytes, spell(night.letters), night.block_size, night.join_gap, [server])
+    }
+  })
+}
+
+// An update of the same rows as every other night, less the first few. It gets `served` percent of
+// the way.
+data Attempt { skipped: SmallBlockSize, block_size: SmallBlockSize, served: Percent }
+type Percent = Int where 0 <= it < 100
+type Attempts = List<Attempt> where it.size <= 5
+
+test "a retry matches the model, whichever blocks the failures got" (
+  changes: Changes,
+  attempts: Attempts,
+  block_size: SmallBlockSize,
+  join_gap: JoinGap,
+) {
+  (old_bytes, rows) = two_editions(changes)
+  with_tool(() => {
+    for attempt in attempts {
+      file = rows[min(attempt.skipped, rows.size)..]
+      server = DrawnServer {
+        holds: :damaged([u8(file.size * attempt.served / 100)]),
+        manner: :honest,
+      }
+
+      _ = check_update(old_bytes, file, attempt.block_size, join_gap, [server])
+    }
+
+    expect check_update(old_bytes, rows, block_size, join_gap, [good_server])
+  })
+}
+
 // ## Other files
 
 // Everything on the disk, with its mode, owner and contents.
@@ -1071,6 +1233,15 @@ test "an update changes only the file and its own files, however it's named" {
 
 test "whatever fails, the file is yesterday's or today's" {
   with_office(() => check_all_or_nothing(update_command("--join-gap 0 {mirror("mirror", today)}")))
+}
+
+test "whatever fails, kept bytes never give a wrong file" {
+  after_outage(() => {
+    publish(edition)
+
+    // If the disk fails as the kept file is removed, that's only a warning.
+    check_all_or_nothing(update_command("--join-gap 0"), ignored_files: [kept_file])
+  })
 }
 
 test "a flaky network never gives a wrong file or a wrong report" {

@@ -8,6 +8,7 @@ pub data Span { start: Int, end: Int }
 // Returns the ranges to download, with those that are close joined.
 pub fn missing_ranges(
   old_bytes: [u8],
+  kept: [u8],
   new_bytes: [u8],
   block_size: Int,
   join_gap: Int,
@@ -15,6 +16,7 @@ pub fn missing_ranges(
   var ranges = List<Span>()
   for start in 0..new_bytes.size by block_size {
     if is_reusable(old_bytes, new_bytes, start, block_size) { continue }
+    if is_reusable(kept, new_bytes, start, block_size) { continue }
     end = min(start + block_size, new_bytes.size)
     if ranges.last() is some(last) and start - last.end <= join_gap {
       ranges[ranges.size - 1].end = end
@@ -24,6 +26,18 @@ pub fn missing_ranges(
   }
 
   ranges
+}
+
+// Returns how many bytes are neither downloaded nor in the old file.
+pub fn kept_bytes_used(old_bytes: [u8], ranges: [Span], new_bytes: [u8], block_size: Int) -> Int {
+  var used = 0
+  for start in 0..new_bytes.size by block_size {
+    if ranges.any(range => range.start <= start < range.end) { continue }
+    if is_reusable(old_bytes, new_bytes, start, block_size) { continue }
+    used += min(block_size, new_bytes.size - start)
+  }
+
+  used
 }
 
 fn is_reusable(old_bytes: [u8], new_bytes: [u8], start: Int, block_size: Int) -> Bool {

@@ -6,12 +6,25 @@ import ./block_list { Block, BlockList }
 import ./kept { Kept }
 import ./plan { Piece, Plan }
 
-// Bytes of the new file, by where they came from.
-pub data Totals { reused: Size = 0, downloaded: Size = 0 }
+// Bytes of the new file, by where they came from. `kept` is the part of `reused` that came from
+// what's kept.
+pub data Totals { reused: Size = 0, downloaded: Size = 0, kept: Size = 0 }
 
-// Each byte of the file is counted once, and as downloaded just if its piece comes from a server.
+// Each byte of the file is counted once, and by where its piece comes from, except that a kept
+// block that was lost counts as downloaded.
 pub spec fn Totals.is_right(self, list: BlockList, plan: Plan) -> Bool {
-  @reused + @downloaded == list.length and @downloaded == bytes_to_download(list, plan.pieces)
+  @reused + @downloaded == list.length
+    and @downloaded + @kept == bytes_to_download(list, plan.pieces) + bytes_kept(list, plan.pieces)
+    and @kept <= bytes_kept(list, plan.pieces)
+    and if is_lost never returned true { @kept == bytes_kept(list, plan.pieces) }
+}
+
+spec fn bytes_kept(list: BlockList, pieces: [Piece]) -> Int {
+  pieces.sum(piece => if piece.source is :kept {
+    bytes_in(list, piece.first, piece.end)
+  } else {
+    0
+  })
 }
 
 spec fn bytes_to_download(list: BlockList, pieces: [Piece]) -> Int {
@@ -30,7 +43,8 @@ spec fn bytes_in(list: BlockList, first: Int, end: Int) -> Int {
 pub type Mismatch = wrong_block(offset: Size) | wrong_file
 
 // Replaces the file at `path` with the list's edition, or else leaves it as it is. `supply` is
-// asked for each block of each piece, in order.
+// asked for each block of each piece, in order. If a kept block is wrong, it's asked again, to
+// download just that one.
 pub fn save<E>(
   path: Path,
   list: BlockList,
@@ -116,7 +130,12 @@ fn assemble<E>(
         == earlier
           + if piece.source is :server { written.size - list.offset_of(piece.first) } else { 0 }
 
-      block = supply(piece, index)
+      var source = piece.source, block = supply(piece, index)
+      if source is :kept and is_lost(list, index, block) {
+        source = :server
+        block = supply(Piece { first: index, end: index + 1, source }, index)
+      }
+
       if not list.has_block(index, block) { fail Mismatch.wrong_block(list.offset_of(index)) }
 
       prove list.offset_of(index) + block.bytes.size == list.offset_of(index + 1)
@@ -124,8 +143,9 @@ fn assemble<E>(
       whole.add(block.bytes)
       spec written += block.bytes
 
-      match piece.source {
-        :old_file(_) => totals.reused += block.bytes.size
+      if source is :kept { totals.kept += block.bytes.size }
+      match source {
+        :old_file(_) | :kept => totals.reused += block.bytes.size
         :server => totals.downloaded += block.bytes.size
       }
     }
@@ -136,6 +156,14 @@ fn assemble<E>(
   }
 
   totals
+}
+
+// Whether a kept block has changed or become unreadable since it was found.
+fn is_lost(list: BlockList, index: Size, block: Block) -> Bool {
+  require index < list.blocks.size
+  claim result == not list.has_block(index, block)
+
+  not list.has_block(index, block)
 }
 
 // A proof that names the calls of `Writer.add` doesn't look inside it, and needs this claim

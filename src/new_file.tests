@@ -6,7 +6,8 @@ with Fs, Disk, FileInfo, FileControl = FakeDisk.new()
 // Replaces the file "old" by these three blocks, of which the first counts as reused.
 fn save_blocks(list: BlockList, blocks: [Str]) -> Totals {
   io.save("file", "old")
-  save("file", list, plan.make([0, none, none], list.block_size, 0), (_, index) => {
+  places = plan.Places { in_old_file: [0, none, none], in_kept: [none, none, none] }
+  save("file", list, plan.make(places, list.block_size, 0), (_, index) => {
     expect io.read_text("file") == "old"
     Block.new(copy blocks[index].bytes)
   })

@@ -1,15 +1,18 @@
-// The file that the office already has. It's only ever read.
+// A file that the office already has: its old edition, or what earlier updates kept. It's only ever
+// read from here.
 import io
 
 // If there's no file yet, `file` is none and it reads as an empty one.
-pub type OldFile { file: io.File?, pub readonly length: Size }
+pub type OldFile { pub readonly path: Path, file: io.File?, pub readonly length: Size }
   claim @file is not none or @length == 0
 
 // The old file has this length, and each read of it so far has agreed with `contents`. Another
 // program could change it at any time, so this is the condition of claims about what it holds.
 pub spec fn OldFile.holds(self, contents: [u8]) -> Bool {
   contents.size == @length
-    and every OldFile.read(_, at, got) returned _ { appears_at(contents, got, at) }
+    and every OldFile.read(file, at, got) returned _ {
+      if file.path == @path { appears_at(contents, got, at) }
+    }
 }
 
 // Fails if something other than an ordinary file is there.
@@ -21,6 +24,8 @@ pub fn exists(path: Path) -> Bool fails io.Error {
 }
 
 pub fn open(path: Path) -> OldFile fails io.Error {
+  claim if succeeds { result.path == path }
+
   // The length is the whole file's, so that the search leaves none of it out.
   claim if succeeds {
     if result.file is some(file) {
@@ -32,11 +37,11 @@ pub fn open(path: Path) -> OldFile fails io.Error {
     }
   }
 
-  if not exists(path) { return OldFile { file: none, length: 0 } }
+  if not exists(path) { return OldFile { path, file: none, length: 0 } }
 
   file = io.open(path)
   length = file.size()
-  OldFile { file, length }
+  OldFile { path, file, length }
 }
 
 // Fills `into` with the bytes at this offset.

@@ -56,8 +56,11 @@ pub fn run(job: Job, edit kept_bytes: Size) -> Totals {
 
   // The plan is the right one for what the search found, and for the gap that was asked for.
   claim before new_file.save(_, list, pieces, _) {
-    any search.find_blocks(searched, _, _) returned places {
-      searched == list and pieces.is_right(places, list.block_size, job.join_gap)
+    any plan.make(places) returned _ {
+      pieces.is_right(places, list.block_size, job.join_gap)
+        and last search.find_blocks(searched, _, _) returned found
+        and searched == list
+        and found == places.in_old_file
     }
   }
 
@@ -124,11 +127,13 @@ pub fn run(job: Job, edit kept_bytes: Size) -> Totals {
   // Nothing checks the list, so it can't come from a mirror, which may have an older one.
   publisher = remote.Client.new([job.list, job.servers[0]])
   list = publisher.fetch_list(job.list) catch fault { fail NoList { fault } }
-  places = search.find_blocks(list, old_copy)
-  planned = plan.make(places, list.block_size, job.join_gap)
+  kept.find_blocks(list)
+  in_old_file = search.find_blocks(list, old_copy)
+  planned =
+    plan.make(plan.Places { in_old_file, in_kept: kept.places }, list.block_size, job.join_gap)
 
   // A range would show that the publisher's file has another length, but none will be asked for.
-  if planned.pieces.all(piece => piece.source is :old_file(_)) {
+  if planned.pieces.all(piece => piece.source is not :server) {
     if remote.stated_length(job.servers[0], job.servers[1..]) is some(stated)
         and stated != list.length {
       fail StaleList { listed: list.length, stated }
@@ -159,6 +164,7 @@ pub fn run(job: Job, edit kept_bytes: Size) -> Totals {
         if kept.add(block) { kept_bytes += block.bytes.size }
         block
       }
+      :kept => kept.read(list, index)
       :old_file(offset) => {
         var bytes = List.filled(list.size_of(index), u8(0))
         old_copy.read(offset, edit bytes)

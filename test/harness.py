@@ -108,13 +108,14 @@ def start_update(manner, *options, publisher=URL):
     return subprocess.Popen(command, stdout=subprocess.PIPE, stderr=subprocess.PIPE, text=True)
 
 
-def update(manner, *options, publisher=URL):
+def update(manner, *options, publisher=URL, kept=0):
     """Checks that the update succeeds, and returns the number of bytes that it downloaded."""
     process = start_update(manner, *options, publisher=publisher)
     out, err = process.communicate()
     assert process.returncode == 0, err
     assert filecmp.cmp("site/data", "office/data", shallow=False)
     assert has_no_leftovers()
-    reused, downloaded = map(int, re.fullmatch(r"reused (\d+) bytes, downloaded (\d+) bytes\n", out).groups())
+    second_line = f"{kept} of the reused bytes were kept from an earlier update\n" if kept else ""
+    reused, downloaded = map(int, re.fullmatch(r"reused (\d+) bytes, downloaded (\d+) bytes\n" + second_line, out).groups())
     assert reused + downloaded == os.path.getsize("site/data")
     return downloaded

@@ -40,14 +40,14 @@ os.remove(KEPT)
 assert read("office/data") == old and has_no_leftovers()
 resume.set()
 
-# After a kill, the next update clears up.
+# After a kill, the next update carries on and clears up.
 process = start_paused_update()
 wait_until_kept(MB // 2)
 process.kill()
 process.communicate()
 assert read("office/data") == old
 resume.set()
-assert update("good") == MB
+assert update("good", kept=MB // 2) == MB // 2
 
 # A second update is kept out, even through a link and before the file exists. The first goes on.
 os.symlink("office/data", "link")
