@@ -25,21 +25,31 @@ pub type Kept {
 
 pub fn Kept.new(own: OwnFiles) -> Kept { Kept { own } }
 
-// Finds this edition's blocks in what's kept. It fails only if it's interrupted.
+// Finds this edition's blocks in what's kept, and trims that if it's too much. It fails only if
+// it's interrupted.
 pub fn Kept.find_blocks(edit self, list: BlockList) fails io.Error {
   @places = List.filled(list.blocks.size, none)
-  @search(list) catch e {
+  {
+    size = size_of_file(@own.kept) else return
+
+    // Even an update that's interrupted mustn't leave too much.
+    if size > room_for(list) { as_cleanup(() => @search(list)) } else { @search(list) }
+  } catch e {
     if tasks.is_canceled() { fail e }
-    @warn(e)
+    @stop(e)
   }
 }
 
 fn Kept.search(edit self, list: BlockList) fails io.Error {
-  if not is_there(@own.kept) { return }
   earlier = old_file.open(@own.kept)
   @places = search.find_blocks(list, earlier)
   @earlier = earlier
+  @make_room(list, 0)
 }
+
+// The most that's ever kept. One copy of each block takes at most half of it, and so does an
+// update.
+fn room_for(list: BlockList) -> Int { 2 * list.length }
 
 // Returns what's now where a block was found, which is nothing if it can't be read.
 pub fn Kept.read(edit self, list: BlockList, index: Size) -> Block {
@@ -54,24 +64,64 @@ pub fn Kept.read(edit self, list: BlockList, index: Size) -> Block {
 }
 
 // Returns whether the block was kept. It's written at once, so that a kill can't lose it.
-pub fn Kept.add(edit self, block: Block) -> Bool {
-  @append(block.bytes) catch e {
-    @output = :stopped
-    @warn(e)
+pub fn Kept.add(edit self, list: BlockList, index: Size, block: Block) -> Bool {
+  @append(list, index, block.bytes) catch e {
+    @stop(e)
     false
   }
 }
 
-fn Kept.append(edit self, bytes: [u8]) -> Bool fails io.Error {
-  if @output is :not_open { @open_output() }
+fn Kept.append(edit self, list: BlockList, index: Size, bytes: [u8]) -> Bool fails io.Error {
+  @make_room(list, bytes.size)
   :open(file) = @output else return false
   file.write_at(@size, bytes)
+  @places[index] = @size
   @size += bytes.size
   true
 }
 
+// Opens the file, and trims it if it has no room for this many more bytes.
+fn Kept.make_room(edit self, list: BlockList, more: Size) fails io.Error {
+  if @output is :not_open { @open_output() }
+  :open(file) = @output else return
+  if @size + more > room_for(list) { @size = trim(file, list, edit @places) }
+}
+
+// Drops the bytes that are in none of the blocks at `places`, and returns the new size. The rest
+// move down in order, so neighbors stay side by side. That needs no disk space, and since it moves
+// a block at a time, a kill leaves the others whole.
+fn trim(file: io.File, list: BlockList, edit places: [Size?]) -> Size fails io.Error {
+  var found = List<(Size, Size)>()
+  for index, place in places {
+    if place is some(at) { found.push((at, index)) }
+  }
+
+  found.sort()
+
+  // What stays of the bytes before `passed` is now before `size`. Blocks may overlap.
+  var passed: Size = 0, size: Size = 0
+  for (at, index) in found {
+    (start, end) = (max(at, passed), at + list.size_of(index))
+    if start < end {
+      if size < start { move_bytes(file, start, size, end - start) }
+      (passed, size) = (end, size + end - start)
+    }
+
+    places[index] = size - (passed - at)
+  }
+
+  file.resize(size)
+  size
+}
+
+fn move_bytes(file: io.File, from: Size, to: Size, size: Size) fails io.Error {
+  var bytes = List.filled(size, u8(0))
+  if file.read_at(from, edit bytes) < size { fail file.error(:changed) }
+  file.write_at(to, bytes)
+}
+
 fn Kept.open_output(edit self) fails io.Error {
-  file = if is_there(@own.kept) {
+  file = if size_of_file(@own.kept) is not none {
     io.open_to_write(@own.kept, create: false)
   } else {
     io.create_new(@own.kept, replacing: @own.target)
@@ -83,10 +133,10 @@ fn Kept.open_output(edit self) fails io.Error {
 }
 
 // Fails if something other than an ordinary file is there, even a link to one.
-fn is_there(path: Path) -> Bool fails io.Error {
-  stat = io.stat_no_follow(path) else return false
+fn size_of_file(path: Path) -> Int? fails io.Error {
+  stat = try io.stat_no_follow(path)
   if stat.kind is not :file { fail io.error(path, :not_file) }
-  true
+  stat.size
 }
 
 // Fails if a write to the file could change another one, or could be read by a stranger.
@@ -112,6 +162,11 @@ pub fn Kept.discard(edit self) {
   as_cleanup(() => file_changes.remove_file(@own.kept)) catch e {
     if e.reason is not :missing { @warn(e) }
   }
+}
+
+fn Kept.stop(edit self, trouble: io.Error) {
+  @output = :stopped
+  @warn(trouble)
 }
 
 fn Kept.warn(edit self, trouble: io.Error) {

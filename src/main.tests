@@ -620,6 +620,7 @@ fn check_update(
   if ranges.is_empty() and servers[0].file is some(file) and file.size != new_bytes.size {
     expect outcome == out_of_date(new_bytes.size, file.size)
     expect read_file_bytes("file") == old_bytes
+    check_kept(had_kept, [], new_bytes, block_size)
     return false
   }
 
@@ -630,7 +631,7 @@ fn check_update(
     expect outcome.stderr.ends_with(
       "no server has a good block at byte {offset}\n" + kept_line(kept.size)
     )
-    expect (read_file_bytes(kept_file) else []) == had_kept + kept
+    check_kept(had_kept, kept, new_bytes, block_size)
     expect read_file_bytes("file") == old_bytes
     return false
   }
@@ -642,6 +643,20 @@ fn check_update(
   expect outcome.stderr.count("\n") == expected.faults
   expect read_file_bytes("file") == new_bytes and read_file(kept_file) is none
   true
+}
+
+// Checks what's kept after a failed update, which found `had` there and downloaded `added`.
+fn check_kept(had: [u8], added: [u8], new_bytes: [u8], block_size: BlockSize) {
+  kept = read_file_bytes(kept_file) else []
+  if had.size + added.size <= 2 * new_bytes.size {
+    expect kept == had + added
+    return
+  }
+
+  expect kept.size <= 2 * new_bytes.size and kept.ends_with(added)
+  for block in new_bytes.chunks(block_size) {
+    if block.size == block_size and had.contains(block) { expect kept.contains(block) }
+  }
 }
 
 const good_server = DrawnServer { holds: :intact, manner: :honest }
@@ -1187,6 +1202,46 @@ test "a retry matches the model, whichever blocks the failures got" (
     }
 
     expect check_update(old_bytes, rows, block_size, join_gap, [good_server])
+  })
+}
+
+// ## Room
+
+test "failures night after night keep at most twice the edition" {
+  with_tool(() => {
+    for night, expected in [
+      "ssss0000aaaa",
+      "ssss0000aaaa1111aaaa",
+      "ssss0000aaaa1111aaaa2222aaaa",
+      "ssssaaaa3333aaaa",  // With the next block, there would have been over 32 bytes.
+    ] {
+      publish_with_outage("ssss{"{night}".repeat(4)}aaaaEEEE")
+      expect update_with("").exit_code == 1 and read_file(kept_file) == expected
+    }
+  })
+}
+
+test "kept blocks are still reused after a trim has moved them, even if they overlap" {
+  with_tool(() => {
+    write_file(kept_file, "..cdefgh.." + ".".repeat(each(18, 100)) + "abcd")
+    publish("1111abcdefghcdef")
+    expect update_with("") == CommandResult { stdout: report(12, 4, kept: 12) }
+    expect read_file("file") == "1111abcdefghcdef"
+  })
+}
+
+test "an edition that has shrunk trims what's kept, however its update ends" {
+  signal = each(none, some(unix.SignalKind.term), some(unix.SignalKind.kill))
+  with_tool(() => {
+    write_file("file", "AAAA")
+    write_file(kept_file, "....AAAA....CCCC" + ".".repeat(100))
+    publish_with_outage("AAAAEEEECCCC")
+    command = update_command("")
+    set_peer("publisher", :slow(10s))
+    process = start_command(command)
+    wait(15s)
+    if signal is some(kind) { process.signal(kind) }
+    expect process.wait_for_exit(1m) is not none and read_file(kept_file) == "AAAACCCC"
   })
 }
 

@@ -25,7 +25,14 @@ pub data StaleList { listed: Size, stated: Int }
 
 // `kept_bytes` counts the downloaded bytes that it keeps, which stay only if it fails.
 pub fn run(job: Job, edit kept_bytes: Size) -> Totals {
-  claim never uses files except [files.read, lock.acquire, new_file.save, Kept.add, Kept.discard]
+  claim never uses files except [
+    files.read,
+    lock.acquire,
+    new_file.save,
+    Kept.find_blocks,
+    Kept.add,
+    Kept.discard,
+  ]
   claim never uses network except [
     web.Http.close,
     remote.Client.fetch_list,
@@ -161,7 +168,7 @@ pub fn run(job: Job, edit kept_bytes: Size) -> Totals {
     match piece.source {
       :server => {
         block = missing.block(index, piece.end)
-        if kept.add(block) { kept_bytes += block.bytes.size }
+        if kept.add(list, index, block) { kept_bytes += block.bytes.size }
         block
       }
       :kept => kept.read(list, index)
