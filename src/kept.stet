@@ -3,12 +3,16 @@
 import file_changes
 import file_details
 import io
+import system { Disk }
 import tasks
 import unix { Process }
 import ./block_list { Block, BlockList }
 import ./old_file { OldFile }
 import ./own_files { OwnFiles }
 import ./search
+
+// Disk space that's left alone, for the new file's buffered bytes and the disk's own records.
+const spare_space = 1 << 20
 
 // The file is made at the first block, so an update that downloads nothing leaves none.
 type Output = not_open | open(io.File) | stopped
@@ -20,6 +24,7 @@ pub type Kept {
   pub readonly places: List<Size?> = [],
   output: Output = :not_open,
   size: Size = 0,
+  disk_limit: Int? = none,  // the size past which the new file wouldn't fit on the disk
   has_warned: Bool = false,
 }
 
@@ -74,10 +79,21 @@ pub fn Kept.add(edit self, list: BlockList, index: Size, block: Block) -> Bool {
 fn Kept.append(edit self, list: BlockList, index: Size, bytes: [u8]) -> Bool fails io.Error {
   @make_room(list, bytes.size)
   :open(file) = @output else return false
+  limit = @disk_limit else @size + space_left(file, list.length - list.offset_of(index))
+  @disk_limit = limit
+  if @size + bytes.size > limit { fail file.error(:full) }
+
   file.write_at(@size, bytes)
   @places[index] = @size
   @size += bytes.size
   true
+}
+
+// Returns the disk space that will be left once the new file's last `to_write` bytes are written.
+// If keeping took more, it would fail an update that could have gone on without.
+fn space_left(file: io.File, to_write: Int) -> Int {
+  :ok(free) = Disk.free_space(file.handle) else return system.no_limit
+  free - to_write - spare_space
 }
 
 // Opens the file, and trims it if it has no room for this many more bytes.

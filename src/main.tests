@@ -1245,6 +1245,29 @@ test "an edition that has shrunk trims what's kept, however its update ends" {
   })
 }
 
+test "keeping stops with one warning before it takes the space that the new file needs" {
+  with_tool(() => {
+    file = "x".repeat(3 << 20)
+    publish(file, 1 << 18)
+    main_host().edit_disk(disk => disk.free_bytes = each(3 << 20, 5 << 20))
+    expect update_with("") == CommandResult {
+      stdout: report(0, file.size),
+      stderr: "blockfetch: warning: going on without the kept file: \"{kept_file}\": the disk is full\n",
+    }
+
+    expect read_file("file") == file and read_file(kept_file) is none
+  })
+}
+
+test "kept blocks are reused even if no more can be kept" {
+  after_outage(() => {
+    publish("1111CCCC2222DDDD")
+    main_host().edit_disk(disk => disk.free_bytes = 16)
+    outcome = update_with("--join-gap 0")
+    expect outcome.stdout == report(8, 8, kept: 8) and outcome.stderr.count("\n") == 1
+  })
+}
+
 // ## Other files
 
 // Everything on the disk, with its mode, owner and contents.
