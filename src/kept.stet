@@ -34,6 +34,8 @@ pub fn Kept.new(own: OwnFiles) -> Kept { Kept { own } }
 // it's interrupted.
 pub fn Kept.find_blocks(edit self, list: BlockList) fails io.Error {
   @places = List.filled(list.blocks.size, none)
+  if @output is :stopped { return }
+
   {
     size = size_of_file(@own.kept) else return
 
@@ -172,7 +174,7 @@ fn make_private(file: io.File, own: OwnFiles) fails io.Error {
   }
 }
 
-// Removes all that's kept, and keeps no more.
+// Removes all that's kept, and from then on neither keeps nor finds anything.
 pub fn Kept.discard(edit self) {
   @output = :stopped
   as_cleanup(() => file_changes.remove_file(@own.kept)) catch e {

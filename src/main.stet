@@ -27,6 +27,7 @@ data UpdateOptions {
   mirrors: List<cli.Setting>,  // another address of the file, to try when a piece is bad
   list: cli.Setting?,          // where the block list is (default: URL with .blocks added)
   join_gap: Size = 65_536,     // join missing ranges that are at most this far apart
+  no_resume: Bool,             // discard what earlier updates kept, and keep nothing
 }
 
 data IndexOptions {
@@ -62,6 +63,7 @@ fn make_job(url: cli.Setting, file: Path, options: UpdateOptions) -> update.Job 
   claim if succeeds {
     result.file == file
       and result.join_gap == options.join_gap
+      and result.resumes == not options.no_resume
       and result.servers.size == 1 + options.mirrors.size
   }
 
@@ -74,7 +76,7 @@ fn make_job(url: cli.Setting, file: Path, options: UpdateOptions) -> update.Job 
 
   var servers: List<Url> = [server]
   for mirror in options.mirrors { servers.push(parse_url(mirror, "--mirror")) }
-  update.Job { file, list, servers, join_gap: options.join_gap }
+  update.Job { file, list, servers, join_gap: options.join_gap, resumes: not options.no_resume }
 }
 
 fn run_update(job: update.Job) -> u8 {

@@ -1050,6 +1050,14 @@ test "what's planted in the kept file's place gets one warning, and isn't writte
   })
 }
 
+test "--no-resume removes a planted link, and not the file that it leads to" {
+  with_office(() => {
+    plant(each(Planted.link, :hard_link))
+    expect update_with("--no-resume") == CommandResult { stdout: report(6, 24) }
+    expect details_of("file.blockfetch-kept") is none and read_file("other") == "unrelated"
+  })
+}
+
 // ## Carrying on
 
 test "a retry asks only for what wasn't kept" {
@@ -1057,6 +1065,15 @@ test "a retry asks only for what wasn't kept" {
     publish(edition)
     expect update_with("--join-gap 0") == CommandResult { stdout: report(16, 4, kept: 8) }
     expect Peers.requests == ["publisher 16-19"] and read_file("file") == edition
+  })
+}
+
+test "a retry finds what's kept by any name of the file" {
+  after_outage(() => {
+    make_links()
+    publish(edition)
+    expect run_command(update_of(each(Spelling.all).path)).stdout == report(16, 4, kept: 8)
+    expect read_file(kept_file) is none
   })
 }
 
@@ -1268,6 +1285,59 @@ test "kept blocks are reused even if no more can be kept" {
   })
 }
 
+// ## --no-resume
+
+test "--no-resume downloads again what was kept, and needs no space for more" {
+  after_outage(() => {
+    publish(edition)
+    main_host().edit_disk(disk => disk.free_bytes = edition.size - 8)
+    expect update_with("--no-resume --join-gap 0") == CommandResult { stdout: report(8, 12) }
+    expect read_file("file") == edition and read_file(kept_file) is none
+  })
+}
+
+test "--no-resume leaves nothing after a failure, even with no list" {
+  after_outage(() => {
+    if each(false, true) { Peers.list = "<html>" }
+    outcome = update_with("--no-resume")
+    expect outcome.exit_code == 1 and not outcome.stderr.contains("kept")
+    expect read_file(kept_file) is none
+  })
+}
+
+test "--no-resume discards nothing until it has the lock" {
+  after_outage(() => {
+    set_peer("publisher", :slow(10s))
+    _ = start_command(update_command(""))
+    wait(5s)
+    expect update_with("--no-resume") == kept_out and read_file(kept_file) == "CCCCDDDD"
+  })
+}
+
+test "--no-resume discards nothing if the command is refused" {
+  with_tool(() => {
+    write_file("prices.csv", "AAAABBBB")
+    write_file("data/prices.csv", "AAAABBBB")
+    for name in ["prices.csv", "data"] { write_file("{name}.blockfetch-kept", "CCCCDDDD") }
+
+    before = all_files()
+    for (command, exit_code, reason) in [
+      ("update ftp://example.com/prices.csv prices.csv --no-resume", 2, "address"),
+      ("index prices.csv prices.blocks --no-resume", 2, "no-resume"),
+      ("update https://example.com/prices.csv data --no-resume", 3, "folder"),
+      (
+        "update https://example.com/prices.csv missing/prices.csv --no-resume --join-gap 0",
+        3,
+        "missing",
+      ),
+    ] {
+      outcome = run_command(command)
+      expect outcome.exit_code == exit_code and outcome.stdout == ""
+      expect outcome.stderr.contains(reason) and all_files() == before
+    }
+  })
+}
+
 // ## Other files
 
 // Everything on the disk, with its mode, owner and contents.
@@ -1292,13 +1362,15 @@ fn all_files() -> Map<Text, Text> {
 test "an update changes only the file and its own files, however it's named" {
   with_office(() => {
     make_links()
-    for name in ["file.bak", "file.lock", "folder/file", "link.blockfetch-lock"] {
+    for name in [
+      "file.bak", "file.lock", "folder/file", "link.blockfetch-lock", "link.blockfetch-kept",
+    ] {
       write_file(name, "unrelated")
     }
 
     Peers.files["publisher"] = concat([each(today, today.replace("3333", "????"))])
     before = all_files()
-    _ = run_command(update_of(each(Spelling.all).path))
+    _ = run_command(update_of(each(Spelling.all).path) + each("", " --no-resume"))
     var after = all_files()
     after["file"] = before["file"]
     expect after.swap_remove("file.blockfetch-lock") is not none

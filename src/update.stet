@@ -16,6 +16,7 @@ pub data Job {
   list: Url,
   servers: download.Servers,  // the publisher, and then the mirrors
   join_gap: Size,             // the most bytes between two missing ranges that one request covers
+  resumes: Bool,              // whether downloaded blocks are kept, and kept ones are used
 }
 
 pub data NoList { fault: remote.Fault }
@@ -129,6 +130,7 @@ pub fn run(job: Job, edit kept_bytes: Size) -> Totals {
   own = own_files.of(job.file)
   _lock = lock.acquire(job.file, own)
   var kept = Kept.new(own)
+  if not job.resumes { kept.discard() }
   old_copy = old_file.open(job.file)
 
   // Nothing checks the list, so it can't come from a mirror, which may have an older one.
