@@ -27,12 +27,32 @@ pub type Kept {
   disk_limit: Int? = none,  // the size past which the new file wouldn't fit on the disk
   has_warned: Bool = false,
 }
+  claim if @output is :open(file) { file.name == @own.kept.display() }
 
 pub fn Kept.new(own: OwnFiles) -> Kept { Kept { own } }
 
 // Finds this edition's blocks in what's kept, and trims that if it's too much. It fails only if
 // it's interrupted.
 pub fn Kept.find_blocks(edit self, list: BlockList) fails io.Error {
+  claim never uses files except [files.read, Kept.make_room]
+  claim @own == old @own and @places.size == list.blocks.size
+
+  // The file is searched, unless there's none, it was discarded, or there was trouble.
+  claim if succeeds and old @output is not :stopped {
+    search.find_blocks returned _ or size_of_file returned none or Kept.warn called
+  }
+
+  // No block that the search finds is forgotten, even by a trim.
+  claim every search.find_blocks(searched, file, _) returned found {
+    searched == list and file.path == @own.kept and has_all(@places, found)
+  }
+
+  claim every search.find_blocks(_, file, _) returned _ {
+    every contents: List<u8> {
+      if file.holds(contents) { search.has_found_all(@places, contents, list) }
+    }
+  }
+
   @places = List.filled(list.blocks.size, none)
   if @output is :stopped { return }
 
@@ -45,6 +65,11 @@ pub fn Kept.find_blocks(edit self, list: BlockList) fails io.Error {
     if tasks.is_canceled() { fail e }
     @stop(e)
   }
+}
+
+spec fn has_all(places: [Size?], found: [Size?]) -> Bool {
+  places.size == found.size
+    and every index in 0..found.size { (places[index] is none) == (found[index] is none) }
 }
 
 fn Kept.search(edit self, list: BlockList) fails io.Error {
@@ -72,6 +97,16 @@ pub fn Kept.read(edit self, list: BlockList, index: Size) -> Block {
 
 // Returns whether the block was kept. It's written at once, so that a kill can't lose it.
 pub fn Kept.add(edit self, list: BlockList, index: Size, block: Block) -> Bool {
+  require index < list.blocks.size, @places.size == list.blocks.size
+  claim never uses files except [files.read, Kept.make_room, io.File.write_at]
+  claim @own == old @own and @places.size == list.blocks.size
+  claim before io.File.write_at(file, _, _) { file.name == (old @own).kept.display() }
+
+  // The file never grows past twice the edition's length.
+  claim before io.File.write_at(_, at, bytes) {
+    if list.has_block(index, block) { at + bytes.size <= 2 * list.length }
+  }
+
   @append(list, index, block.bytes) catch e {
     @stop(e)
     false
@@ -100,32 +135,65 @@ fn space_left(file: io.File, to_write: Int) -> Int {
 
 // Opens the file, and trims it if it has no room for this many more bytes.
 fn Kept.make_room(edit self, list: BlockList, more: Size) fails io.Error {
+  claim never uses files except [
+    files.read,
+    io.create_new,
+    io.open_to_write,
+    file_details.set_metadata,
+    io.File.write_at,
+    io.File.resize,
+  ]
+
+  // Each of those is on the kept file.
+  claim before io.create_new(path, _) { path == (old @own).kept }
+  claim before io.open_to_write(path, _, _) { path == (old @own).kept }
+  claim before file_details.set_metadata<io.File>(file, below) {
+    file.name == (old @own).kept.display() and below == ""
+  }
+
+  claim before io.File.write_at(file, _, _) { file.name == (old @own).kept.display() }
+  claim before io.File.resize(file, _) { file.name == (old @own).kept.display() }
+
   if @output is :not_open { @open_output() }
   :open(file) = @output else return
   if @size + more > room_for(list) { @size = trim(file, list, edit @places) }
 }
 
+data Found { index: Size, at: Size, size: Size }
+
 // Drops the bytes that are in none of the blocks at `places`, and returns the new size. The rest
 // move down in order, so neighbors stay side by side. That needs no disk space, and since it moves
 // a block at a time, a kill leaves the others whole.
 fn trim(file: io.File, list: BlockList, edit places: [Size?]) -> Size fails io.Error {
-  var found = List<(Size, Size)>()
+  require places.size == list.blocks.size
+  claim has_all(places, old places)
+  claim if succeeds { result <= list.length }
+
+  var found = List<Found>()
   for index, place in places {
-    if place is some(at) { found.push((at, index)) }
+    invariant found.sum(block => block.size) <= list.offset_of(index)
+    invariant every block in found {
+      block.index < places.size and places[block.index] is not none
+    }
+
+    if place is some(at) { found.push(Found { index, at, size: list.size_of(index) }) }
   }
 
-  found.sort()
+  found.sort_by_int(block => block.at)
 
   // What stays of the bytes before `passed` is now before `size`. Blocks may overlap.
   var passed: Size = 0, size: Size = 0
-  for (at, index) in found {
-    (start, end) = (max(at, passed), at + list.size_of(index))
+  for done, block in found {
+    invariant size <= found[..done].sum(earlier => earlier.size)
+    invariant has_all(places, old places)
+
+    (start, end) = (max(block.at, passed), block.at + block.size)
     if start < end {
       if size < start { move_bytes(file, start, size, end - start) }
       (passed, size) = (end, size + end - start)
     }
 
-    places[index] = size - (passed - at)
+    places[block.index] = size - (passed - block.at)
   }
 
   file.resize(size)
@@ -176,6 +244,10 @@ fn make_private(file: io.File, own: OwnFiles) fails io.Error {
 
 // Removes all that's kept, and from then on neither keeps nor finds anything.
 pub fn Kept.discard(edit self) {
+  claim never uses files except [file_changes.remove_file]
+  claim before file_changes.remove_file(path, _) { path == (old @own).kept }
+  claim file_changes.remove_file called and @own == old @own
+
   @output = :stopped
   as_cleanup(() => file_changes.remove_file(@own.kept)) catch e {
     if e.reason is not :missing { @warn(e) }

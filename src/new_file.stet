@@ -15,8 +15,11 @@ pub data Totals { reused: Size = 0, downloaded: Size = 0, kept: Size = 0 }
 pub spec fn Totals.is_right(self, list: BlockList, plan: Plan) -> Bool {
   @reused + @downloaded == list.length
     and @downloaded + @kept == bytes_to_download(list, plan.pieces) + bytes_kept(list, plan.pieces)
-    and @kept <= bytes_kept(list, plan.pieces)
-    and if is_lost never returned true { @kept == bytes_kept(list, plan.pieces) }
+    and is_all_but_lost(@kept, bytes_kept(list, plan.pieces))
+}
+
+spec fn is_all_but_lost(used: Int, planned: Int) -> Bool {
+  if is_lost returned true { used < planned } else { used == planned }
 }
 
 spec fn bytes_kept(list: BlockList, pieces: [Piece]) -> Int {
@@ -117,18 +120,31 @@ fn assemble<E>(
     invariant whole.has_input(written) and has_written(written) and Writer.add never failed
     invariant written.size == out.position()
     invariant written.size == totals.reused + totals.downloaded
-    invariant totals.downloaded == bytes_to_download(list, plan.pieces[..at])
+    invariant totals.downloaded + totals.kept
+      == bytes_to_download(list, plan.pieces[..at]) + bytes_kept(list, plan.pieces[..at])
+    invariant is_all_but_lost(totals.kept, bytes_kept(list, plan.pieces[..at]))
 
-    spec earlier = totals.downloaded
+    spec earlier = totals.downloaded + totals.kept
+    spec earlier_kept = bytes_kept(list, plan.pieces[..at])
     for index in piece.first..piece.end {
       invariant Writer.add.calls.size == index
       invariant written.size == list.offset_of(index)
       invariant whole.has_input(written) and has_written(written) and Writer.add never failed
       invariant written.size == out.position()
       invariant written.size == totals.reused + totals.downloaded
-      invariant totals.downloaded
+      invariant totals.downloaded + totals.kept
         == earlier
-          + if piece.source is :server { written.size - list.offset_of(piece.first) } else { 0 }
+          + if piece.source is :old_file(_) {
+            0
+          } else {
+            written.size - list.offset_of(piece.first)
+          }
+
+      invariant is_all_but_lost(
+        totals.kept,
+        earlier_kept
+          + if piece.source is :kept { written.size - list.offset_of(piece.first) } else { 0 },
+      )
 
       var source = piece.source, block = supply(piece, index)
       if source is :kept and is_lost(list, index, block) {

@@ -87,6 +87,14 @@ pub spec fn can_reuse(contents: [u8], list: BlockList, index: Int) -> Bool {
     and false_matches(list.blocks[index], windows) < 16
 }
 
+pub spec fn has_found_all(places: [Size?], contents: [u8], list: BlockList) -> Bool {
+  opaque
+
+  every index in 0..places.size {
+    if can_reuse(contents, list, index) { places[index] is not none }
+  }
+}
+
 // A block that's found is there. One that isn't found is nowhere, or else was given up.
 pub spec fn is_right_place(place: Size?, block: Checksums, windows: [Checksums]) -> Bool {
   match place {

@@ -46,6 +46,22 @@ pub fn run(job: Job, edit kept_bytes: Size) -> Totals {
   claim before lock.acquire(path, own) { path == job.file and last own_files.of returned own }
   claim before remote.Client.fetch_list(_, _) { lock.acquire(path: job.file) returned _ }
 
+  // What's kept is beside that file too, and is changed only under the lock. Without `resumes` it's
+  // only discarded, and otherwise it's left alone until the list has come.
+  claim before Kept.find_blocks(kept, list) {
+    last own_files.of returned own
+      and kept.own == own
+      and last remote.Client.fetch_list returned list
+  }
+
+  claim before Kept.add(kept, _, _, _) { last own_files.of returned own and kept.own == own }
+  claim before Kept.discard(kept) {
+    lock.acquire returned _
+      and (not job.resumes or new_file.save returned _)
+      and last own_files.of returned own
+      and kept.own == own
+  }
+
   // An update has one list, which is the publisher's, and saves that edition once.
   claim before remote.Client.fetch_list(_, address) { address == job.list }
   claim remote.Client.fetch_list.calls.size <= 1 and new_file.save.calls.size <= 1
@@ -64,11 +80,12 @@ pub fn run(job: Job, edit kept_bytes: Size) -> Totals {
 
   // The plan is the right one for what the search found, and for the gap that was asked for.
   claim before new_file.save(_, list, pieces, _) {
-    any plan.make(places) returned _ {
-      pieces.is_right(places, list.block_size, job.join_gap)
+    any plan.make(given) returned _ {
+      pieces.is_right(given, list.block_size, job.join_gap)
         and last search.find_blocks(searched, _, _) returned found
         and searched == list
-        and found == places.in_old_file
+        and found == given.in_old_file
+        and any Kept.find_blocks(kept, _) returned _ { kept.places == given.in_kept }
     }
   }
 
@@ -76,11 +93,16 @@ pub fn run(job: Job, edit kept_bytes: Size) -> Totals {
   claim before new_file.save(_, list, pieces, _) {
     any old_file.open(path) returned old_copy {
       path == job.file and every contents: List<u8> {
-        if old_copy.holds(contents) {
-          every piece in pieces.pieces {
-            if piece.source is :server { wastes_little(piece, contents, list, job.join_gap) }
-          }
-        }
+        if old_copy.holds(contents) { downloads_little(pieces, contents, list, job.join_gap) }
+      }
+    }
+  }
+
+  // So is what's kept, which is the other file that's searched.
+  claim before new_file.save(_, list, pieces, _) {
+    every search.find_blocks(_, searched, _) returned _ {
+      every contents: List<u8> {
+        if searched.holds(contents) { downloads_little(pieces, contents, list, job.join_gap) }
       }
     }
   }
@@ -100,11 +122,13 @@ pub fn run(job: Job, edit kept_bytes: Size) -> Totals {
       and any remote.Client.fetch_list returned list { list.length == stale.listed }
   }
 
-  // Only blocks that the plan downloads are asked for.
+  // Only blocks that the plan downloads are asked for, and a kept one that turns out to be wrong.
   claim before Download.block(_, index, end) {
     any plan.make returned pieces {
       any piece in pieces.pieces {
-        piece.source is :server and piece.first <= index < end == piece.end
+        piece.first <= index < end == piece.end
+          and (piece.source is :server
+            or piece.source is :kept and last new_file.is_lost(_, index, _) returned true)
       }
     }
   }
@@ -138,8 +162,22 @@ pub fn run(job: Job, edit kept_bytes: Size) -> Totals {
   list = publisher.fetch_list(job.list) catch fault { fail NoList { fault } }
   kept.find_blocks(list)
   in_old_file = search.find_blocks(list, old_copy)
-  planned =
-    plan.make(plan.Places { in_old_file, in_kept: kept.places }, list.block_size, job.join_gap)
+  places = plan.Places { in_old_file, in_kept: kept.places }
+  planned = plan.make(places, list.block_size, job.join_gap)
+  proof plan_wastes_little(planned, places, list, job.join_gap)
+
+  prove every contents: List<u8> {
+    if old_copy.holds(contents) { search.has_found_all(in_old_file, contents, list) }
+  }
+
+  prove every search.find_blocks(_, searched, _) returned _ {
+    every contents: List<u8> {
+      if searched.holds(contents) {
+        search.has_found_all(in_old_file, contents, list)
+          or search.has_found_all(kept.places, contents, list)
+      }
+    }
+  }
 
   // A range would show that the publisher's file has another length, but none will be asked for.
   if planned.pieces.all(piece => piece.source is not :server) {
@@ -167,6 +205,13 @@ pub fn run(job: Job, edit kept_bytes: Size) -> Totals {
         }
     }
 
+    claim if piece.source is :kept {
+      Download.block never called
+        and if succeeds {
+          any Kept.read returned got { got == result }
+        }
+    }
+
     match piece.source {
       :server => {
         block = missing.block(index, piece.end)
@@ -184,6 +229,34 @@ pub fn run(job: Job, edit kept_bytes: Size) -> Totals {
 
   kept.discard()
   totals
+}
+
+spec fn downloads_little(
+  pieces: plan.Plan,
+  contents: [u8],
+  list: BlockList,
+  join_gap: Int,
+) -> Bool {
+  opaque
+
+  every piece in pieces.pieces {
+    if piece.source is :server { wastes_little(piece, contents, list, join_gap) }
+  }
+}
+
+proof fn plan_wastes_little(
+  pieces: plan.Plan,
+  places: plan.Places,
+  list: BlockList,
+  join_gap: Int,
+) {
+  require pieces.is_right(places, list.block_size, join_gap)
+  claim every contents: List<u8> {
+    if search.has_found_all(places.in_old_file, contents, list)
+        or search.has_found_all(places.in_kept, contents, list) {
+      downloads_little(pieces, contents, list, join_gap)
+    }
+  }
 }
 
 // The piece neither starts nor ends with a block that could be reused, and a run of those inside it
