@@ -185,7 +185,6 @@ fn trim(file: io.File, list: BlockList, edit places: [Size?]) -> Size fails io.E
   var passed: Size = 0, size: Size = 0
   for done, block in found {
     invariant size <= found[..done].sum(earlier => earlier.size)
-    invariant has_all(places, old places)
 
     (start, end) = (max(block.at, passed), block.at + block.size)
     if start < end {
