@@ -97,15 +97,13 @@ pub fn Kept.read(edit self, list: BlockList, index: Size) -> Block {
 
 // Returns whether the block was kept. It's written at once, so that a kill can't lose it.
 pub fn Kept.add(edit self, list: BlockList, index: Size, block: Block) -> Bool {
-  require index < list.blocks.size, @places.size == list.blocks.size
+  require index < list.blocks.size, @places.size == list.blocks.size, list.has_block(index, block)
   claim never uses files except [files.read, Kept.make_room, io.File.write_at]
   claim @own == old @own and @places.size == list.blocks.size
   claim before io.File.write_at(file, _, _) { file.name == (old @own).kept.display() }
 
   // The file never grows past twice the edition's length.
-  claim before io.File.write_at(_, at, bytes) {
-    if list.has_block(index, block) { at + bytes.size <= 2 * list.length }
-  }
+  claim before io.File.write_at(_, at, bytes) { at + bytes.size <= 2 * list.length }
 
   @append(list, index, block.bytes) catch e {
     @stop(e)
