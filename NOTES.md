@@ -70,10 +70,13 @@
 - The kept file isn't synced, so a power cut may lose any of it.
 - Trouble with the kept file is one warning, and never fails an update. A symbolic link, a folder or a
   device in its place isn't used. One that has a second hard link or another owner is read, but isn't
-  added to or trimmed. A successful update removes any of those but a folder.
-- Keeping stops, with that warning, before it would take the disk space that the new file needs.
+  added to. A file that can't be read or written isn't trimmed either. A successful update removes any of
+  those but a folder.
+- Keeping stops, with that warning, before it would take the disk space that the new file needs, and
+  1 MiB more.
 - Kept bytes are dropped only when there would be more than twice the edition's length. Then one copy of
-  each of the edition's blocks stays, even if my old file holds it too.
+  each of the edition's blocks stays, even if my old file holds it too. If there's already too much when
+  the list comes, a signal waits up to five seconds for that trim.
 - An update that's locked out, or gets no list, leaves what's kept as it is. But `--no-resume` discards it
   before asking for the list.
 - If the report can't be printed, the exit code is 101, though the file has been updated.
