@@ -1,9 +1,10 @@
 # Notes
 
 ## Open questions about the spec
-- Is the N of `kept N downloaded bytes` what this update added, or all that's kept? It's taken as what
-  this update added, since older bytes may be damaged or of no use. So a retry that downloads nothing
-  prints no such line, though the earlier bytes are still kept.
+- Is six hours the right limit on waiting for a busy server? `--wait-if-busy` was asked to wait again
+  whenever a server is still busy, but rule 8 forbids waiting without end. So a try doesn't start a wait
+  that would end over six hours after its first busy answer. The limit is for each try, as the other time
+  limits are, so a server that's busy before every range but then serves it can take longer in all.
 
 ## Rules that must always hold
 1. My old file stays untouched until the new one has the length and checksum that the publisher gave.
@@ -19,6 +20,9 @@
 10. I don't download again a full block that's kept intact, except in a small gap between missing ranges.
 11. Nothing that's kept ever puts a wrong byte, or another edition's, in my file.
 12. An update changes only my file and its own files beside it.
+13. With `--wait-if-busy`, a request that got a busy answer isn't sent to that server again sooner than it
+    asked.
+14. An hour's announced maintenance doesn't fail an update that has `--wait-if-busy`.
 
 ## Other rules that a user would notice
 - The list's format is our own, and README.md gives it.
@@ -37,6 +41,14 @@
   it stays in use until it fails too. Each fault is a line on standard error.
 - Each server gets three tries at a block, and the list gets three. Within a try, a request that gets
   no answer, a 429, 500, 502, 503 or 504 is sent up to three times. A server may be silent for 30 seconds.
+- With `--wait-if-busy`, a 429 or 503 with a readable `Retry-After` is a busy answer, except to the request
+  for the publisher's length. It's waited for even if a mirror is free. Then the same try starts afresh,
+  with all of its time and its three sends.
+- A date in `Retry-After` is measured from the answer's own `Date`, so the two clocks needn't agree.
+  Without a readable `Date`, it's measured by my clock.
+- A server that's busy past the six hours is given up as soon as it asks for that wait, and is reported as
+  `it's busy for too long`. For the list, the update fails. For a range, the next server is asked, and that
+  address isn't asked again in this update.
 - A server's first try at a block may come from a cache. Its later ones ask for a fresh copy, as the
   request for the list does. That header isn't passed on by a redirect to another server.
 - Every try at a block has two minutes, and a second more for each whole KiB in the block. A try at the
@@ -67,6 +79,8 @@
   since an update replaces only one of them. On a disk without locks, an update fails.
 - The kept file is placed and named as the lock's is. It's made at the first downloaded block, and only
   its owner may read it. That's the user who runs the update, or under root the owner of my file.
+- The N of `kept N downloaded bytes` is what this update added. So a retry that downloads nothing prints
+  no such line, though the earlier bytes are still kept.
 - The kept file isn't synced, so a power cut may lose any of it.
 - Trouble with the kept file is one warning, and never fails an update. A symbolic link, a folder or a
   device in its place isn't used. One that has a second hard link or another owner is read, but isn't
