@@ -22,9 +22,17 @@ pub table LengthManner | counts: Bool {
   never                | false
 }
 
+// A request for the list or a range, such as "publisher list" or "mirror 4-7", and when it came.
+pub data Visit { name: Text, at: Moment, headers: Text }
+
+pub fn refusal(status: Int, retry_after: Str) -> FakeResponse {
+  FakeResponse { status, headers: [("retry-after", retry_after)] }
+}
+
 // `requests` has a line such as "publisher 4-7" for each range that was asked for, and
 // `length_requests` has the server's name for each time that the file's length was. `cached` has
 // what a cache in front of a server gives in its place, unless it's asked for a fresh copy.
+// `refusals` has the answers that come first, in order, for a visit of each name.
 pub shared data Servers {
   list: Text = "",
   files: Map<Text, List<u8>> = Map(),
@@ -34,10 +42,16 @@ pub shared data Servers {
   cached: Map<Text, List<u8>> = Map(),
   requests: List<Text> = [],
   length_requests: List<Text> = [],
+  refusals: Map<Text, List<FakeResponse>> = Map(),
+  visits: List<Visit> = [],
 }
 
 pub Servers is Peers {
   fn respond(edit self, request: PeerRequest) -> FakeResponse {
+    if request.route is ["GET", "file" | "file.blocks"] and @visit(request) is some(response) {
+      return response
+    }
+
     match request.route {
       ["GET", "file.blocks"] if request.peer == "publisher" => FakeResponse { body: @list }
       ["GET", "file.blocks"] if @files.get(request.peer) is some(file) => FakeResponse {
@@ -59,6 +73,14 @@ pub Servers is Peers {
       else => FakeResponse { status: 404 }
     }
   }
+}
+
+// Records a visit, and returns its refusal if one is due.
+fn Servers.visit(edit self, request: PeerRequest) -> FakeResponse? {
+  name = "{request.peer} {request.header("range")?.strip_prefix("bytes=") else "list"}"
+  @visits.push(Visit { name, at: request.at, headers: request.header_text })
+  edit due = @refusals.get(name) else return none
+  if due.is_empty() { none } else { due.remove(0) }
 }
 
 fn Servers.file_for(self, request: PeerRequest) -> List<u8>? {

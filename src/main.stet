@@ -28,6 +28,7 @@ data UpdateOptions {
   list: cli.Setting?,          // where the block list is (default: URL with .blocks added)
   join_gap: Size = 65_536,     // join missing ranges that are at most this far apart
   no_resume: Bool,             // discard what earlier updates kept, and keep nothing
+  wait_if_busy: Bool,          // wait when a busy server says when to come back, for up to 6 hours
 }
 
 data IndexOptions {
@@ -64,6 +65,7 @@ fn make_job(url: cli.Setting, file: Path, options: UpdateOptions) -> update.Job 
     result.file == file
       and result.join_gap == options.join_gap
       and result.resumes == not options.no_resume
+      and result.waits_if_busy == options.wait_if_busy
       and result.servers.size == 1 + options.mirrors.size
   }
 
@@ -76,7 +78,14 @@ fn make_job(url: cli.Setting, file: Path, options: UpdateOptions) -> update.Job 
 
   var servers: List<Url> = [server]
   for mirror in options.mirrors { servers.push(parse_url(mirror, "--mirror")) }
-  update.Job { file, list, servers, join_gap: options.join_gap, resumes: not options.no_resume }
+  update.Job {
+    file,
+    list,
+    servers,
+    join_gap: options.join_gap,
+    resumes: not options.no_resume,
+    waits_if_busy: options.wait_if_busy,
+  }
 }
 
 fn run_update(job: update.Job) -> u8 {

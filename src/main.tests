@@ -3,6 +3,7 @@ import codec
 import file_details
 import io
 import sha256
+import time
 import unix
 import server/scenarios {
   CommandResult, Peers, check_all_or_nothing, peer_address, read_file, read_file_bytes, run_command,
@@ -10,7 +11,7 @@ import server/scenarios {
 }
 import ./fake_servers {
   LengthManner, Manner, Servers, Stall, dripping_address, serve_drips, serve_stalls, serve_unending,
-  stalling_address, unending_address,
+  stalling_address, unending_address, refusal,
 }
 import ./model
 import ./samples { Letter, SmallBlockSize, list_of, spell }
@@ -551,6 +552,71 @@ test "an update succeeds just when each block is good somewhere" (damage: [Damag
     } else {
       expect outcome.stdout == report(6, 24) and read_file("file") == today
     }
+  })
+}
+
+// ## Busy servers
+
+fn waiting_lines(seconds: [Int]) -> Text {
+  seconds.map(count => "blockfetch: the server is busy, waiting {count} s\n").join("")
+}
+
+// Runs a command that should take this long, to within a second.
+fn run_for(duration: Duration, command: Str) -> CommandResult {
+  began = Clock.monotonic()
+  process = start_command(command)
+  exit_code = process.wait_for_exit(duration + 1s) else panic("it's still running")
+  expect Clock.monotonic() - began >= duration
+  CommandResult { exit_code, stdout: process.stdout(), stderr: process.stderr() }
+}
+
+fn waiting_command(options: Str = "") -> Text { update_command("--wait-if-busy {options}") }
+
+fn visit_names() -> List<Text> { Peers.visits.map(visit => visit.name) }
+
+test "an hour's maintenance is waited for, in seconds or until a date" {
+  with_office(() => {
+    retry_after = each("3600", time.format_http(Clock.now() + 1h))
+    Peers.refusals["publisher list"] = [refusal(503, retry_after)]
+    expect run_for(1h, waiting_command())
+      == CommandResult { stdout: report(6, 24), stderr: waiting_lines([3600]) }
+    expect Peers.visits[1].at - Peers.visits[0].at >= 1h and read_file("file") == today
+  })
+}
+
+test "a list that's busy for over six hours is given up, and isn't asked for again" {
+  // The requests take time too, so a sixth wait of an hour would end just past the limit.
+  (seconds, waits) = each((3600, 5), (21_600, 1), (21_601, 0), (Int.max_value(), 0))
+  with_office(() => {
+    Peers.refusals["publisher list"] = List.filled(waits + 1, refusal(503, "{seconds}"))
+    expect run_for(1s * seconds * waits, waiting_command()) == CommandResult {
+      exit_code: 1,
+      stderr: waiting_lines(List.filled(waits, seconds))
+        + "blockfetch: can't get the block list from {peer_address("publisher")}/...: "
+        + "it's busy for too long\n",
+    }
+
+    expect Peers.visits.size == waits + 1 and read_file("file") == yesterday
+  })
+}
+
+test "--wait-if-busy is only for update, and a wrong command is still refused" {
+  with_tool(() => {
+    write_file("prices.csv", "AAAABBBBCC")
+    write_file("data/prices.csv", "AAAABBBB")
+    url = "https://example.com/prices.csv"
+    more = "--mirror https://mirror.example.com/prices.csv --join-gap 0"
+    (command, exit_code, reason) = each(
+      (Text("update ftp://example.com/prices.csv prices.csv --wait-if-busy"), 2, "address"),
+      ("update --wait-if-busy {url}?day=6 prices.csv", 2, "--list"),
+      ("index prices.csv prices.blocks --wait-if-busy", 2, "wait-if-busy"),
+      ("update {url} data --wait-if-busy --no-resume", 3, "folder"),
+      ("update {url} missing/prices.csv --wait-if-busy {more}", 3, "missing"),
+    )
+    before = all_files()
+    outcome = run_command(command)
+    expect outcome.exit_code == exit_code and outcome.stdout == ""
+    expect outcome.stderr.contains(reason) and all_files() == before
   })
 }
 

@@ -6,6 +6,7 @@ import system
 import tasks
 import web
 import ./block_list { BlockList }
+import ./busy
 
 // How long a server may stay silent.
 const timeout = 30s
@@ -22,6 +23,8 @@ const max_redirects = 5
 // Why a request didn't give what it should have.
 pub data Fault { reason: Text }
 
+pub const too_busy = Fault { reason: "it's busy for too long" }
+
 // How long a try may take over this many bytes. A server that drips them is never silent, and could
 // otherwise hold up an update for weeks.
 pub fn time_allowed(size: Size) -> Duration { 2m + 1s * (size / 1024) }
@@ -30,8 +33,8 @@ expect time_allowed(1023) == 2m
 expect time_allowed(65_536) == 184s
 
 // Runs all or part of a try, which has this much time left.
-pub inline fn in_time<R>(left: Duration, work: fn() -> R fails Fault) -> R fails Fault {
-  tasks.limit_waits(left, () => work() catch fault {
+pub inline fn in_time<R, E>(left: Duration, work: fn() -> R fails E | Fault) -> R fails E | Fault {
+  tasks.limit_waits(left, () => work() catch Fault(fault) {
     fail if tasks.cancel_reason() is :timed_out {
       Fault { reason: "it was too slow" }
     } else {
@@ -41,22 +44,40 @@ pub inline fn in_time<R>(left: Duration, work: fn() -> R fails Fault) -> R fails
 }
 
 // Every request goes to one of these origins, even after a redirect.
-pub type Client { origins: List<Url> }
+pub type Client { origins: List<Url>, waits_if_busy: Bool }
 
-pub fn Client.new(addresses: [Url]) -> Client {
-  Client { origins: addresses.map(address => address.origin()) }
+pub fn Client.new(addresses: [Url], waits_if_busy: Bool) -> Client {
+  Client { origins: addresses.map(address => address.origin()), waits_if_busy }
 }
 
-fn Client.send(self, address: Url, request: web.Request) -> web.SendResult {
+fn Client.send(self, address: Url, request: web.Request) -> web.SendResult fails busy.Answer {
   redirecting = web.Request { ..request, max_redirects }
   retry = web.Retry { max_attempts: 3, first_delay: 1s, statuses: [429, 500, 502, 503, 504] }
-  web.with_retries(redirecting, retry, () => {
-    web.send_listed(@origins, web.full_url(address), redirecting) catch e { :invalid("{e}") }
-  })
+  var busy_answer: busy.Answer? = none
+  outcome = web.with_retries(
+    redirecting,
+    retry,
+    () => @send_once(address, redirecting) catch answer {
+      busy_answer = answer
+      :canceled(none)  // An attempt can't fail, but this result ends the retries.
+    },
+  )
+
+  if busy_answer is some(answer) { fail answer }
+  outcome
 }
 
-fn Client.open(self, address: Url, request: web.Request) -> web.Call fails Fault {
-  web.open(request, send: it => @send(address, it)) catch e { fail fault_of(e) }
+fn Client.send_once(self, address: Url, request: web.Request) -> web.SendResult fails busy.Answer {
+  outcome = web.send_listed(@origins, web.full_url(address), request) catch e { :invalid("{e}") }
+  if @waits_if_busy and outcome is :response(response) {
+    if busy.answer_in(response, Clock.now()) is some(answer) { fail answer }
+  }
+
+  outcome
+}
+
+fn Client.open(self, address: Url, request: web.Request) -> web.Call fails Fault | busy.Answer {
+  web.open(request, send: it => @send(address, it)) catch web.SendResult(e) { fail fault_of(e) }
 }
 
 fn fault_of(outcome: web.SendResult) -> Fault {
@@ -66,10 +87,18 @@ fn fault_of(outcome: web.SendResult) -> Fault {
 }
 
 pub fn Client.fetch_list(self, address: Url) -> BlockList fails Fault {
-  backoff.retry_any_failure(() => @try_list(address), max_attempts: max_tries)
+  var retries = backoff.Backoff.new(max_attempts: max_tries)
+  loop {
+    return busy.wait_out(() => @try_list(address)) catch e {
+      match e {
+        busy.Answer(_) => fail too_busy
+        Fault(fault) => if retries.wait() { continue } else { fail fault }
+      }
+    }
+  }
 }
 
-fn Client.try_list(self, address: Url) -> BlockList fails Fault {
+fn Client.try_list(self, address: Url) -> BlockList fails Fault | busy.Answer {
   request = web.Request {
     headers: [no_cache],
     timeout,
@@ -152,7 +181,7 @@ pub fn Client.open_range(
   var headers: List<(Str, Str)> = [("range", bytes)]
   if is_fresh { headers.push(no_cache) }
   request = web.Request { headers, timeout, max_body: system.no_limit }
-  call = @open(address, request)
+  call = @open(address, request) catch busy.Answer(_) { fail too_busy }
   check_headers(call.response, start, length)
   Range { call }
 }

@@ -17,6 +17,7 @@ pub data Job {
   servers: download.Servers,  // the publisher, and then the mirrors
   join_gap: Size,             // the most bytes between two missing ranges that one request covers
   resumes: Bool,              // whether downloaded blocks are kept, and kept ones are used
+  waits_if_busy: Bool,        // whether a server that says when to come back is waited for
 }
 
 pub data NoList { fault: remote.Fault }
@@ -158,7 +159,7 @@ pub fn run(job: Job, edit kept_bytes: Size) -> Totals {
   old_copy = old_file.open(job.file)
 
   // Nothing checks the list, so it can't come from a mirror, which may have an older one.
-  publisher = remote.Client.new([job.list, job.servers[0]])
+  publisher = remote.Client.new([job.list, job.servers[0]], job.waits_if_busy)
   list = publisher.fetch_list(job.list) catch fault { fail NoList { fault } }
   kept.find_blocks(list)
   in_old_file = search.find_blocks(list, old_copy)
@@ -187,7 +188,7 @@ pub fn run(job: Job, edit kept_bytes: Size) -> Totals {
     }
   }
 
-  client = remote.Client.new(job.servers + [job.list])
+  client = remote.Client.new(job.servers + [job.list], false)
   var missing = Download.new(client, list, job.servers)
   totals = new_file.save(job.file, list, planned, (piece, index) => {
     // A block really comes from where its piece says, which is how it's counted.
