@@ -6,6 +6,7 @@ import sha256
 import system { unquoted_line }
 import tasks
 import ./block_list { Block, BlockList }
+import ./busy
 import ./remote { Fault }
 
 pub type Servers = List<Url> where it.size > 0
@@ -16,7 +17,7 @@ pub data Unavailable { offset: Size }
 // `current` is the server that's asked first, which is the one that last gave a good block. `open`
 // is its response that the next block will come from, if one is under way.
 pub type Download {
-  client: read remote.Client,
+  client: remote.Client,
   list: read BlockList,
   servers: read Servers,
   current: Size = 0,
@@ -24,7 +25,7 @@ pub type Download {
 }
   claim @current < @servers.size
 
-pub fn Download.new(client: remote.Client, list: BlockList, servers: Servers) -> Download {
+pub fn Download.new(take client: remote.Client, list: BlockList, servers: Servers) -> Download {
   Download { client, list, servers }
 }
 
@@ -65,13 +66,29 @@ pub fn Download.block(edit self, index: Size, end: Size) -> Block fails Unavaila
       }
     }
 
+    server = @servers[@current]
+    if @client.has_given_up(server) {
+      @turn_to_next_server()
+      continue
+    }
+
     // A server's first try may come from a cache, but that may be why it failed.
     is_fresh = tries >= @servers.size
     limit = remote.time_allowed(@list.size_of(index))
-    return remote.in_time(limit, () => @try_block(index, end, is_fresh)) catch fault {
+    return busy.wait_out(() => {
+      remote.in_time(limit, () => @try_block(index, end, is_fresh))
+    }) catch e {
       if is_interrupted() { break }
-      Log.line("blockfetch: {@servers[@current]}, at byte {offset}: {unquoted_line(fault.reason)}")
-      @current = (@current + 1) % @servers.size
+      fault = match e {
+        Fault(fault) => fault
+        busy.Answer(_) => {
+          @client.give_up(server)
+          remote.too_busy
+        }
+      }
+
+      Log.line("blockfetch: {server}, at byte {offset}: {unquoted_line(fault.reason)}")
+      @turn_to_next_server()
       continue
     }
   }
@@ -79,13 +96,16 @@ pub fn Download.block(edit self, index: Size, end: Size) -> Block fails Unavaila
   fail Unavailable { offset }
 }
 
+fn Download.turn_to_next_server(edit self) { @current = (@current + 1) % @servers.size }
+
 spec fn has_read_only_wrong_bytes(list: BlockList, index: Int) -> Bool {
   every remote.Range.read(_, size) returned bytes {
     size == list.size_of(index) and sha256.sha256_of(bytes) != list.blocks[index].sha256
   }
 }
 
-fn Download.try_block(edit self, index: Size, end: Size, is_fresh: Bool) -> Block fails Fault {
+fn Download.try_block(edit self, index: Size, end: Size, is_fresh: Bool) -> Block
+    fails Fault | busy.Answer {
   require index < end <= @list.blocks.size
 
   var range = @open.take() else @open_range(index, end, is_fresh)
@@ -98,7 +118,8 @@ fn Download.try_block(edit self, index: Size, end: Size, is_fresh: Bool) -> Bloc
   block
 }
 
-fn Download.open_range(self, first: Size, end: Size, is_fresh: Bool) -> remote.Range fails Fault {
+fn Download.open_range(self, first: Size, end: Size, is_fresh: Bool) -> remote.Range
+    fails Fault | busy.Answer {
   require first < end <= @list.blocks.size
 
   @client.open_range(

@@ -18,6 +18,7 @@ pub table LengthManner | counts: Bool {
   no_length            | false
   compressed           | false
   error_page           | false
+  busy                 | false
   hangs_up             | false
   never                | false
 }
@@ -105,6 +106,7 @@ fn send_length(file: [u8], manner: LengthManner, mirror_address: Str) -> FakeRes
     :no_length => FakeResponse { ..whole, headers: [("transfer-encoding", "chunked")] }
     :compressed => FakeResponse { ..whole, headers: [("content-encoding", "gzip")] }
     :error_page => FakeResponse { ..whole, status: 503 }
+    :busy => refusal(503, "5")
     :hangs_up => FakeResponse { status: 0 }
     :never => FakeResponse { ..whole, delay_ms: 3_600_000 }
   }

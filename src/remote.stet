@@ -43,12 +43,17 @@ pub inline fn in_time<R, E>(left: Duration, work: fn() -> R fails E | Fault) -> 
   })
 }
 
-// Every request goes to one of these origins, even after a redirect.
-pub type Client { origins: List<Url>, waits_if_busy: Bool }
+// Every request goes to one of these origins, even after a redirect. `given_up` has the addresses
+// that asked for too long a wait.
+pub type Client { origins: List<Url>, waits_if_busy: Bool, given_up: List<Text> = [] }
 
 pub fn Client.new(addresses: [Url], waits_if_busy: Bool) -> Client {
   Client { origins: addresses.map(address => address.origin()), waits_if_busy }
 }
+
+pub fn Client.give_up(edit self, address: Url) { @given_up.push(address[..]) }
+
+pub fn Client.has_given_up(self, address: Url) -> Bool { @given_up.has(address[..]) }
 
 fn Client.send(self, address: Url, request: web.Request) -> web.SendResult fails busy.Answer {
   redirecting = web.Request { ..request, max_redirects }
@@ -167,7 +172,7 @@ pub fn Client.open_range(
   end: Size,
   length: Size,
   is_fresh: Bool,
-) -> Range fails Fault {
+) -> Range fails Fault | busy.Answer {
   require start < end <= length
   claim Client.open.calls.size == 1
   claim before Client.open(_, asked, request) {
@@ -181,7 +186,7 @@ pub fn Client.open_range(
   var headers: List<(Str, Str)> = [("range", bytes)]
   if is_fresh { headers.push(no_cache) }
   request = web.Request { headers, timeout, max_body: system.no_limit }
-  call = @open(address, request) catch busy.Answer(_) { fail too_busy }
+  call = @open(address, request)
   check_headers(call.response, start, length)
   Range { call }
 }

@@ -188,7 +188,7 @@ pub fn run(job: Job, edit kept_bytes: Size) -> Totals {
     }
   }
 
-  client = remote.Client.new(job.servers + [job.list], false)
+  client = remote.Client.new(job.servers + [job.list], job.waits_if_busy)
   var missing = Download.new(client, list, job.servers)
   totals = new_file.save(job.file, list, planned, (piece, index) => {
     // A block really comes from where its piece says, which is how it's counted.
