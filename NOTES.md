@@ -48,7 +48,8 @@
   Without a readable `Date`, it's measured by my clock.
 - A server that's busy past the six hours is given up as soon as it asks for that wait, and is reported as
   `it's busy for too long`. For the list, the update fails. For a range, the next server is asked, and that
-  address isn't asked again in this update.
+  address isn't asked again in this update, nor is the one that it redirected to. A mirror on the server
+  that answered is still asked, but no redirect to or from that server is followed.
 - A server's first try at a block may come from a cache. Its later ones ask for a fresh copy, as the
   request for the list does. That header isn't passed on by a redirect to another server.
 - Every try at a block has two minutes, and a second more for each whole KiB in the block. A try at the

@@ -9,8 +9,8 @@ import web
 // otherwise hold up an update, and keep the file locked, without end.
 const max_delay = 6h
 
-// A request to come back after this long.
-pub data Answer { wait: Duration }
+// A request to come back after this long. `from` is the address that made it, after any redirects.
+pub data Answer { wait: Duration, from: Text }
 
 // It's none unless the response is a busy answer.
 pub fn answer_in(response: web.Response, now: Moment) -> Answer? {
@@ -19,7 +19,7 @@ pub fn answer_in(response: web.Response, now: Moment) -> Answer? {
   // A date is by the server's clock, which may not agree with ours.
   sent_at = time.parse_http(response.header("date") else "", now) else now
   asked = try response.retry_after(sent_at, limit: forever)
-  Answer { wait: max(asked.round_up(1s), 1s) }
+  Answer { wait: max(asked.round_up(1s), 1s), from: response.url }
 }
 
 // Starts `attempt` again after each busy answer's wait. It fails with that answer if the wait would

@@ -81,8 +81,8 @@ pub fn Download.block(edit self, index: Size, end: Size) -> Block fails Unavaila
       if is_interrupted() { break }
       fault = match e {
         Fault(fault) => fault
-        busy.Answer(_) => {
-          @client.give_up(server)
+        busy.Answer(answer) => {
+          @client.give_up(server, answer)
           remote.too_busy
         }
       }

@@ -92,7 +92,9 @@ fn Servers.file_for(self, request: PeerRequest) -> List<u8>? {
   copy @files.get(request.peer)
 }
 
-fn redirect(to: Str) -> FakeResponse { FakeResponse { status: 302, headers: [("location", to)] } }
+pub fn redirect(to: Str) -> FakeResponse {
+  FakeResponse { status: 302, headers: [("location", to)] }
+}
 
 fn send_length(file: [u8], manner: LengthManner, mirror_address: Str) -> FakeResponse {
   whole = FakeResponse { binary_body: copy file }

@@ -12,7 +12,7 @@ import server/scenarios {
 }
 import ./fake_servers {
   LengthManner, Manner, Servers, Stall, dripping_address, serve_drips, serve_stalls, serve_unending,
-  stalling_address, unending_address, refusal,
+  stalling_address, unending_address, refusal, redirect,
 }
 import ./model
 import ./samples { Letter, SmallBlockSize, list_of, spell }
@@ -675,6 +675,36 @@ test "a server that was given up isn't asked again, and a mirror keeps its three
     expect run_for(0s, waiting_command(options)).stdout == report(14, 16)
     expect visit_names().join(",")
       == "publisher list,publisher 0-11" + ",mirror 0-11".repeat(3) + ",mirror 20-23".repeat(3)
+  })
+}
+
+test "a busy answer that comes after a redirect is waited for" {
+  with_office(() => {
+    Peers.refusals["publisher 0-23"] = List.filled(2, redirect("{peer_address("mirror")}/file"))
+    Peers.refusals["mirror 0-23"] = [refusal(503, "150")]
+    expect run_for(150s, waiting_command(mirror("mirror", today)))
+      == CommandResult { stdout: report(6, 24), stderr: waiting_lines([150]) }
+  })
+}
+
+test "a server that was given up isn't reached again because one redirects to it" {
+  (from, to) = each(("publisher", "mirror"), ("mirror", "publisher"))
+  with_office(() => {
+    Peers.refusals["{from} 0-23"] = List.filled(3, redirect("{peer_address(to)}/file"))
+    Peers.refusals["{to} 0-23"] = [refusal(503, "86400")]
+    Peers.refusals["good 0-23"] = List.filled(2, FakeResponse { status: 404 })
+    options = "{mirror("mirror", today)} {mirror("good", today)}"
+    expect run_for(0s, waiting_command(options)).stdout == report(6, 24)
+    expect visit_names().count(name => name == "{to} 0-23") == 1
+  })
+}
+
+test "a mirror on the same server is still asked, but can't redirect to what was given up" {
+  with_office(() => {
+    publisher = peer_address("publisher")
+    Peers.refusals["publisher 0-23"] = [refusal(503, "86400")]
+    (path, exit_code) = each(("file?guest", 0), ("moved?to=/file", 1))
+    expect run_for(0s, waiting_command("--mirror {publisher}/{path}")).exit_code == exit_code
   })
 }
 

@@ -2,6 +2,7 @@
 must only panic explicitly  // Whatever a server sends, there's a mirror to try next.
 
 import backoff
+import net
 import system
 import tasks
 import web
@@ -43,37 +44,58 @@ pub inline fn in_time<R, E>(left: Duration, work: fn() -> R fails E | Fault) -> 
   })
 }
 
-// Every request goes to one of these origins, even after a redirect. `given_up` has the addresses
-// that asked for too long a wait.
+// A redirect can lead only to one of these origins. `given_up` has the addresses that asked for too
+// long a wait.
 pub type Client { origins: List<Url>, waits_if_busy: Bool, given_up: List<Text> = [] }
 
 pub fn Client.new(addresses: [Url], waits_if_busy: Bool) -> Client {
   Client { origins: addresses.map(address => address.origin()), waits_if_busy }
 }
 
-pub fn Client.give_up(edit self, address: Url) { @given_up.push(address[..]) }
+// Gives up an address and the one that answered for it, and stops redirects from leading back
+// there.
+pub fn Client.give_up(edit self, address: Url, answer: busy.Answer) {
+  @given_up.push(address[..])
+  @given_up.push(answer.from)
+  @origins.retain(origin => path_at(origin, answer.from) is none)
+}
 
-pub fn Client.has_given_up(self, address: Url) -> Bool { @given_up.has(address[..]) }
+pub fn Client.has_given_up(self, address: Url) -> Bool {
+  @given_up.any(url => is_same(address, url))
+}
+
+fn is_same(address: Url, url: Str) -> Bool {
+  path_at(address.origin(), url) is some(path) and path_at(address.origin(), address) == path
+}
+
+expect is_same("http://Example.com:80/file?a", "http://example.com/file?a")
+expect not is_same("http://example.com/file?a", "http://example.com/file?b")
+expect not is_same("http://example.com/file", "http://example.com:81/file")
+
+// Returns a URL's path and query if it's at this origin, however the host and port are spelled.
+fn path_at(origin: Url, url: Str) -> Text? {
+  destination = net.check_allowed_url([origin], url) catch _ { return none }
+  destination.path_and_query
+}
 
 fn Client.send(self, address: Url, request: web.Request) -> web.SendResult fails busy.Answer {
-  redirecting = web.Request { ..request, max_redirects }
   retry = web.Retry { max_attempts: 3, first_delay: 1s, statuses: [429, 500, 502, 503, 504] }
   var busy_answer: busy.Answer? = none
-  outcome = web.with_retries(
-    redirecting,
-    retry,
-    () => @send_once(address, redirecting) catch answer {
-      busy_answer = answer
-      :canceled(none)  // An attempt can't fail, but this result ends the retries.
-    },
-  )
+  outcome = web.with_retries(request, retry, () => @send_once(address, request) catch answer {
+    busy_answer = answer
+    :canceled(none)  // An attempt can't fail, but this result ends the retries.
+  })
 
   if busy_answer is some(answer) { fail answer }
   outcome
 }
 
 fn Client.send_once(self, address: Url, request: web.Request) -> web.SendResult fails busy.Answer {
-  outcome = web.send_listed(@origins, web.full_url(address), request) catch e { :invalid("{e}") }
+  // A mirror may share its server with an address that was given up. Then it can't redirect.
+  may_redirect = @origins.has(address.origin())
+  allowed: List<Url> = if may_redirect { @origins } else { [address.origin()] }
+  sent = web.Request { ..request, max_redirects: if may_redirect { max_redirects } else { 0 } }
+  outcome = web.send_listed(allowed, web.full_url(address), sent) catch e { :invalid("{e}") }
   if @waits_if_busy and outcome is :response(response) {
     if busy.answer_in(response, Clock.now()) is some(answer) { fail answer }
   }
