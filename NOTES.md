@@ -44,6 +44,9 @@
 - With `--wait-if-busy`, a 429 or 503 with a readable `Retry-After` is a busy answer, except to the request
   for the publisher's length. It's waited for even if a mirror is free. Then the same try starts afresh,
   with all of its time and its three sends.
+- A busy answer counts even if its page breaks off or stalls, but not if it's the list's and has damaged
+  gzip, since the HTTP client then hides the headers. With the option, any other error page that can't be
+  read to its end is reported as a broken connection, whatever the cause.
 - A date in `Retry-After` is measured from the answer's own `Date`, so the two clocks needn't agree.
   Without a readable `Date`, it's measured by my clock.
 - A server that's busy past the six hours is given up as soon as it asks for that wait, and is reported as

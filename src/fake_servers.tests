@@ -184,6 +184,27 @@ fn send_start(client: net.Conn, start: [u8]) {
   _ = tasks.sleep(1m)
 }
 
+pub const breaking_address = "http://127.0.0.1:8203"
+
+// Answers any request at `breaking_address` with this status and a Retry-After of four hours, and
+// hangs up after ten bytes of the page, with a pause before each.
+pub fn serve_broken_pages(status: Int, pause: Duration) {
+  listener = net.listen("127.0.0.1", 8203) catch e { panic("can't listen: {e}") }
+  tasks.workers(
+    () => listener.next_client(),
+    client => break_page(client, status, pause) catch _ {},
+  )
+}
+
+fn break_page(client: net.Conn, status: Int, pause: Duration) {
+  _ = read_head(client) else return
+  client.add("HTTP/1.1 {status} Error\r\nretry-after: 14400\r\ncontent-length: 100\r\n\r\n")
+  for _ in 0..10 {
+    if tasks.sleep(pause) is not :woke { return }
+    client.add("x")
+  }
+}
+
 // The part of a response that goes on for ever.
 pub type Stall = headers | interim_responses | error_page | redirect_page | chunk_size | empty_gzip
 

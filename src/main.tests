@@ -12,7 +12,7 @@ import server/scenarios {
 }
 import ./fake_servers {
   LengthManner, Manner, Servers, Stall, dripping_address, serve_drips, serve_stalls, serve_unending,
-  stalling_address, unending_address, refusal, redirect,
+  stalling_address, unending_address, refusal, redirect, breaking_address, serve_broken_pages,
 }
 import ./model
 import ./samples { Letter, SmallBlockSize, list_of, spell }
@@ -747,6 +747,34 @@ test "the option changes nothing for any other answer" {
     Peers.refusals[name] = List.filled(2 * sends, answer)
     expect update_with("--wait-if-busy") == update_with("")
     expect visit_names().count(visited => visited == name) == 2 * sends
+  })
+}
+
+test "a busy answer counts even if its page breaks off, drips or falls silent" {
+  (pause, is_list) = (each(0s, 20s, 1m), each(true, false))
+  scenarios.run(main, autostart: false, beside: () => serve_broken_pages(503, pause), () => {
+    publish(today)
+    list = "{if is_list { breaking_address } else { peer_address("publisher") }}/file.blocks"
+    process = start_command("update {breaking_address}/file file --wait-if-busy --list {list}")
+    expect process.wait_for_exit(4h) is none and process.wait_for_exit(5m) == 1
+    expect process.stderr().starts_with(waiting_lines([14_400]))
+    expect process.stderr().count("it's busy for too long") == 1
+  })
+}
+
+test "the option changes nothing for any other page that breaks off" {
+  (status, sends) = each((404, 3), (500, 9), (502, 9))
+  scenarios.run(main, autostart: false, beside: () => serve_broken_pages(status, 1s), () => {
+    command = "update {breaking_address}/file file"
+    outcomes = ["", "--wait-if-busy"].map(option => {
+      began = Clock.monotonic()
+      process = start_command("{command} {option}")
+      expect process.wait_for_exit(5m) == 1
+      expect (Clock.monotonic() - began) / 10s == sends  // Each page takes ten seconds.
+      process.stderr()
+    })
+
+    expect outcomes[0] == outcomes[1]
   })
 }
 

@@ -79,11 +79,14 @@ fn path_at(origin: Url, url: Str) -> Text? {
 }
 
 fn Client.send(self, address: Url, request: web.Request) -> web.SendResult fails busy.Answer {
+  redirecting = web.Request { ..request, max_redirects }
   retry = web.Retry { max_attempts: 3, first_delay: 1s, statuses: [429, 500, 502, 503, 504] }
   var busy_answer: busy.Answer? = none
-  outcome = web.with_retries(request, retry, () => @send_once(address, request) catch answer {
-    busy_answer = answer
-    :canceled(none)  // An attempt can't fail, but this result ends the retries.
+  outcome = web.with_retries(redirecting, retry, () => {
+    @send_once(address, redirecting) catch answer {
+      busy_answer = answer
+      :canceled(none)  // An attempt can't fail, but this result ends the retries.
+    }
   })
 
   if busy_answer is some(answer) { fail answer }
@@ -94,10 +97,20 @@ fn Client.send_once(self, address: Url, request: web.Request) -> web.SendResult 
   // A mirror may share its server with an address that was given up. Then it can't redirect.
   may_redirect = @origins.has(address.origin())
   allowed: List<Url> = if may_redirect { @origins } else { [address.origin()] }
-  sent = web.Request { ..request, max_redirects: if may_redirect { max_redirects } else { 0 } }
+  sent = web.Request {
+    ..request,
+    max_redirects: if may_redirect { request.max_redirects } else { 0 },
+    truncate_body: @waits_if_busy,  // Otherwise an error page that breaks off hides its headers.
+  }
+
   outcome = web.send_listed(allowed, web.full_url(address), sent) catch e { :invalid("{e}") }
   if @waits_if_busy and outcome is :response(response) {
     if busy.answer_in(response, Clock.now()) is some(answer) { fail answer }
+
+    // Any other such page is the fault that it would be without `truncate_body`.
+    if response.status >= 400 and response.truncated {
+      return :truncated(response.status, :ended_early)
+    }
   }
 
   outcome
