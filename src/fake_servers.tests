@@ -33,7 +33,8 @@ pub fn refusal(status: Int, retry_after: Str) -> FakeResponse {
 // `requests` has a line such as "publisher 4-7" for each range that was asked for, and
 // `length_requests` has the server's name for each time that the file's length was. `cached` has
 // what a cache in front of a server gives in its place, unless it's asked for a fresh copy.
-// `refusals` has the answers that come first, in order, for a visit of each name.
+// `refusals` has the answers that come first, in order, for a visit of each name. `busy_turns` has
+// the Retry-After for each of the next visits to any server, or none if that one is served.
 pub shared data Servers {
   list: Text = "",
   files: Map<Text, List<u8>> = Map(),
@@ -44,6 +45,7 @@ pub shared data Servers {
   requests: List<Text> = [],
   length_requests: List<Text> = [],
   refusals: Map<Text, List<FakeResponse>> = Map(),
+  busy_turns: List<u16?> = [],
   visits: List<Visit> = [],
 }
 
@@ -80,6 +82,10 @@ pub Servers is Peers {
 fn Servers.visit(edit self, request: PeerRequest) -> FakeResponse? {
   name = "{request.peer} {request.header("range")?.strip_prefix("bytes=") else "list"}"
   @visits.push(Visit { name, at: request.at, headers: request.header_text })
+  if not @busy_turns.is_empty() and @busy_turns.remove(0) is some(seconds) {
+    return refusal(503, "{seconds}")
+  }
+
   edit due = @refusals.get(name) else return none
   if due.is_empty() { none } else { due.remove(0) }
 }

@@ -845,19 +845,23 @@ fn DrawnServer.set_up(self, name: Str, new_bytes: [u8]) -> model.Server {
 }
 
 // Runs an update, of which the first server is the publisher, and compares all that it does with
-// the model. Returns whether it succeeded.
+// the model. Returns whether it succeeded. With `busy_turns`, which start after the list, it waits.
 fn check_update(
   old_bytes: [u8],
   new_bytes: [u8],
   block_size: BlockSize,
   join_gap: Int,
   drawn: [DrawnServer],
+  busy_turns: [u16?] = [],
 ) -> Bool {
   write_file("file", old_bytes)
   publish(new_bytes, block_size)
   Peers.requests = []
   Peers.length_requests = []
   var servers = List<model.Server>(), options = "--join-gap {join_gap}"
+  if not busy_turns.is_empty() { options.add(" --wait-if-busy") }
+  Peers.busy_turns = [none]
+  Peers.busy_turns.extend(busy_turns)
   for at, server in drawn {
     name = if at == 0 { "publisher" } else { "mirror{at}" }
     servers.push(server.set_up(name, new_bytes))
@@ -866,8 +870,11 @@ fn check_update(
 
   had_kept = read_file_bytes(kept_file) else []
   ranges = model.missing_ranges(old_bytes, had_kept, new_bytes, block_size, join_gap)
-  expected = model.download(ranges, servers, new_bytes, block_size)
+  expected = model.download(ranges, servers, new_bytes, block_size, busy_turns)
   outcome = update_with(options)
+  lines = expected.faults + expected.waits.size
+  expect outcome.stderr.lines().filter(line => line.contains("waiting"))
+    == waiting_lines(expected.waits).lines()
   expect Peers.requests == expected.requests
   expect Peers.length_requests == if ranges.is_empty() { ["publisher"] } else { [] }
   if ranges.is_empty() and servers[0].file is some(file) and file.size != new_bytes.size {
@@ -880,7 +887,7 @@ fn check_update(
   if expected.stuck_at is some(offset) {
     kept = model.bytes_before(offset, ranges, new_bytes)
     expect outcome.exit_code == 1 and outcome.stdout == ""
-    expect outcome.stderr.count("\n") == expected.faults + 1 + Int(kept.size > 0)
+    expect outcome.stderr.count("\n") == lines + 1 + Int(kept.size > 0)
     expect outcome.stderr.ends_with(
       "no server has a good block at byte {offset}\n" + kept_line(kept.size)
     )
@@ -893,7 +900,7 @@ fn check_update(
   kept_used = model.kept_bytes_used(old_bytes, ranges, new_bytes, block_size)
   expect outcome.exit_code == 0
     and outcome.stdout == report(new_bytes.size - downloaded, downloaded, kept_used)
-  expect outcome.stderr.count("\n") == expected.faults
+  expect outcome.stderr.count("\n") == lines
   expect read_file_bytes("file") == new_bytes and read_file(kept_file) is none
   true
 }
@@ -964,6 +971,26 @@ test "an update from any servers matches the model" (
   (old_bytes, new_bytes) = two_editions(changes)
   with_tool(() => {
     _ = check_update(old_bytes, new_bytes, block_size, join_gap, [publisher] + mirrors)
+  })
+}
+
+test "an update from any busy servers matches the model, and never asks too soon" (
+  changes: Changes,
+  block_size: SmallBlockSize,
+  publisher: DrawnServer,
+  mirrors: DrawnMirrors,
+  busy_turns: List<u16?>,
+) {
+  (old_bytes, new_bytes) = two_editions(changes)
+  with_tool(() => {
+    _ = check_update(old_bytes, new_bytes, block_size, 0, [publisher] + mirrors, busy_turns)
+    visits = Peers.visits[1..]
+    for turn, visit in visits {
+      some(some(seconds)) = busy_turns.get(turn) else continue
+      for later in visits[turn + 1..] {
+        if later.name == visit.name { expect later.at - visit.at >= 1s * Int(seconds) }
+      }
+    }
   })
 }
 

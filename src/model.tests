@@ -82,24 +82,60 @@ fn Server.good_up_to(
   range.end
 }
 
-// `stuck_at` is the offset of the block that the update gives up on, if it does.
-pub data Outcome { requests: List<Text> = [], faults: Int = 0, stuck_at: Int? = none }
+// `stuck_at` is the offset of the block that the update gives up on, if it does. `waits` has the
+// seconds of each wait for a busy server.
+pub data Outcome {
+  requests: List<Text> = [],
+  faults: Int = 0,
+  waits: List<Int> = [],
+  stuck_at: Int? = none,
+}
 
-pub fn download(ranges: [Span], servers: [Server], new_bytes: [u8], block_size: Int) -> Outcome {
-  var outcome = Outcome {}
+// `busy_turns` has the Retry-After that each request gets, if any. `requests` leaves those out.
+pub fn download(
+  ranges: [Span],
+  servers: [Server],
+  new_bytes: [u8],
+  block_size: Int,
+  busy_turns: [u16?],
+) -> Outcome {
+  var outcome = Outcome {}, turns = busy_turns.reversed(), given_up = Set<Text>(), moves = 0
   for range in ranges {
     var start = range.start, tries = 0
     while start < range.end {
       if tries == 3 * servers.size { return Outcome { ..outcome, stuck_at: start } }
 
       // Each fault moves on to the next server.
-      server = servers[outcome.faults % servers.size]
+      server = servers[moves % servers.size]
+      var waited = 0
+      while not given_up.has(server.name) and turns.pop() is some(some(asked)) {
+        seconds = max(Int(asked), 1)
+
+        // After the first wait, the requests have taken a moment too.
+        if waited + seconds + Int(waited > 0) > 6 * 3600 {
+          given_up.add(server.name)
+          outcome.faults += 1
+        } else {
+          waited += seconds
+          outcome.waits.push(seconds)
+        }
+      }
+
+      if given_up.has(server.name) {
+        tries += 1
+        moves += 1
+        continue
+      }
+
       outcome.requests.push("{server.name} {start}-{range.end - 1}")
       reached =
         server.good_up_to(Span { ..range, start }, tries < servers.size, new_bytes, block_size)
       tries = if reached > start { 1 } else { tries + 1 }
       start = reached
-      if start < range.end { outcome.faults += 1 }
+      if start < range.end {
+        outcome.faults += 1
+        moves += 1
+      }
     }
   }
 
