@@ -14,6 +14,8 @@ pub data Answer { wait: Duration, from: Text }
 
 // It's none unless the response is a busy answer.
 pub fn answer_in(response: web.Response, now: Moment) -> Answer? {
+  claim if result is some(answer) { response.status is 429 | 503 and answer.wait >= 1s }
+
   if response.status is not 429 | 503 { return none }
 
   // A date is by the server's clock, which may not agree with ours.
@@ -37,7 +39,14 @@ pub inline fn wait_out<R, E>(attempt: fn() -> R fails E | Answer) -> R fails E |
   }
 }
 
-fn is_too_long(so_far: Duration, wait: Duration) -> Bool { so_far + wait > max_delay }
+fn is_too_long(so_far: Duration, wait: Duration) -> Bool {
+  claim result == (so_far + wait > 6h)
+
+  // An hour's maintenance is waited out, even if its last answer asks for another hour.
+  claim if so_far <= 1h and wait <= 1h { not result }
+
+  so_far + wait > max_delay
+}
 
 // Returns false if it's interrupted.
 fn wait_for(answer: Answer) -> Bool {

@@ -17,7 +17,7 @@ pub data Unavailable { offset: Size }
 // `current` is the server that's asked first, which is the one that last gave a good block. `open`
 // is its response that the next block will come from, if one is under way.
 pub type Download {
-  client: remote.Client,
+  pub readonly client: remote.Client,
   list: read BlockList,
   servers: read Servers,
   current: Size = 0,
@@ -40,9 +40,22 @@ pub fn Download.block(edit self, index: Size, end: Size) -> Block fails Unavaila
       and to == (old @list).offset_of(end)
   }
 
-  // Unless it's interrupted, it gives up only when every server has been asked for this block.
+  // Unless it's interrupted, it gives up only when every server has been asked for this block, or
+  // was given up as too busy.
   claim if fails and is_interrupted never returned true {
-    every server in @servers { remote.Client.open_range(address: server) called }
+    every server in @servers { is_asked_or_too_busy(server) }
+  }
+
+  // Nothing is asked for until each busy answer so far has been waited for in full, or its server
+  // has been given up. Such a server isn't asked again.
+  claim before remote.Client.open_range(_, _, _, _, _, _) { has_obeyed_each_busy_answer() }
+  claim before remote.Client.open_range(client, address, _, _, _, _) {
+    not client.has_given_up(address)
+  }
+
+  claim @client.waits_if_busy == (old @client).waits_if_busy
+  claim if not (old @client).waits_if_busy {
+    busy.wait_for never called and remote.Client.has_given_up never returned true
   }
 
   // By then it has read from each response that it accepted, and none had the block.
@@ -62,12 +75,12 @@ pub fn Download.block(edit self, index: Size, end: Size) -> Block fails Unavaila
 
     invariant every at, server in @servers {
       if (if at > first { at - first } else { at - first + @servers.size }) < tries {
-        remote.Client.open_range(address: server) called
+        is_asked_or_too_busy(server)
       }
     }
 
     server = @servers[@current]
-    if @client.has_given_up(server) {
+    if @open is none and @client.has_given_up(server) {
       @turn_to_next_server()
       continue
     }
@@ -97,6 +110,17 @@ pub fn Download.block(edit self, index: Size, end: Size) -> Block fails Unavaila
 }
 
 fn Download.turn_to_next_server(edit self) { @current = (@current + 1) % @servers.size }
+
+pub spec fn is_asked_or_too_busy(server: Url) -> Bool {
+  remote.Client.open_range(address: server) called
+    or remote.Client.has_given_up(address: server) returned true
+}
+
+spec fn has_obeyed_each_busy_answer() -> Bool {
+  after remote.Client.open_range(_, server) failed busy.Answer(answer) {
+    busy.wait_for(answer) returned true or remote.Client.give_up(_, server, answer) called
+  }
+}
 
 spec fn has_read_only_wrong_bytes(list: BlockList, index: Int) -> Bool {
   every remote.Range.read(_, size) returned bytes {

@@ -46,7 +46,8 @@ pub inline fn in_time<R, E>(left: Duration, work: fn() -> R fails E | Fault) -> 
 
 // A redirect can lead only to one of these origins. `given_up` has the addresses that asked for too
 // long a wait.
-pub type Client { origins: List<Url>, waits_if_busy: Bool, given_up: List<Text> = [] }
+pub type Client { origins: List<Url>, pub readonly waits_if_busy: Bool, given_up: List<Text> = [] }
+  claim @waits_if_busy or @given_up.is_empty()
 
 pub fn Client.new(addresses: [Url], waits_if_busy: Bool) -> Client {
   Client { origins: addresses.map(address => address.origin()), waits_if_busy }
@@ -55,6 +56,8 @@ pub fn Client.new(addresses: [Url], waits_if_busy: Bool) -> Client {
 // Gives up an address and the one that answered for it, and stops redirects from leading back
 // there.
 pub fn Client.give_up(edit self, address: Url, answer: busy.Answer) {
+  proved require @waits_if_busy
+
   @given_up.push(address[..])
   @given_up.push(answer.from)
   @origins.retain(origin => path_at(origin, answer.from) is none)
@@ -117,6 +120,8 @@ fn Client.send_once(self, address: Url, request: web.Request) -> web.SendResult 
 }
 
 fn Client.open(self, address: Url, request: web.Request) -> web.Call fails Fault | busy.Answer {
+  claim if fails busy.Answer { @waits_if_busy }
+
   web.open(request, send: it => @send(address, it)) catch web.SendResult(e) { fail fault_of(e) }
 }
 
@@ -127,6 +132,10 @@ fn fault_of(outcome: web.SendResult) -> Fault {
 }
 
 pub fn Client.fetch_list(self, address: Url) -> BlockList fails Fault {
+  // Nothing is sent until each busy answer so far has been waited for in full.
+  claim before Client.open(_, _, _) { has_waited_for_each_answer() }
+  claim if not @waits_if_busy { busy.wait_for never called }
+
   var retries = backoff.Backoff.new(max_attempts: max_tries)
   loop {
     return busy.wait_out(() => @try_list(address)) catch e {
@@ -136,6 +145,10 @@ pub fn Client.fetch_list(self, address: Url) -> BlockList fails Fault {
       }
     }
   }
+}
+
+spec fn has_waited_for_each_answer() -> Bool {
+  after Client.open failed busy.Answer(answer) { busy.wait_for(answer) returned true }
 }
 
 fn Client.try_list(self, address: Url) -> BlockList fails Fault | busy.Answer {
@@ -209,6 +222,7 @@ pub fn Client.open_range(
   is_fresh: Bool,
 ) -> Range fails Fault | busy.Answer {
   require start < end <= length
+  claim if fails busy.Answer { @waits_if_busy }
   claim Client.open.calls.size == 1
   claim before Client.open(_, asked, request) {
     asked == address

@@ -1,6 +1,7 @@
 // One update, from fetching the list to replacing the file.
 import web
 import ./block_list { Block, BlockList }
+import ./busy
 import ./download { Download }
 import ./kept { Kept }
 import ./lock
@@ -134,9 +135,15 @@ pub fn run(job: Job, edit kept_bytes: Size) -> Totals {
     }
   }
 
-  // One bad server can't stop an update: a block is given up only after every server was asked.
+  // One bad server can't stop an update: a block is given up only after every server was asked,
+  // or was given up as too busy.
   claim if fails download.Unavailable and download.is_interrupted never returned true {
-    every server in job.servers { remote.Client.open_range(address: server) called }
+    every server in job.servers { download.is_asked_or_too_busy(server) }
+  }
+
+  // Without the option, no server is waited for or given up as too busy.
+  claim if not job.waits_if_busy {
+    busy.wait_for never called and remote.Client.has_given_up never returned true
   }
 
   // Nor can its bytes fail the save. A wrong block there is one that was reused.
