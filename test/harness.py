@@ -11,6 +11,7 @@ PROGRAM = os.environ["PROGRAM"]
 MB = 1 << 20
 KEPT = "office/data.blockfetch-kept"
 connections = set()
+busy_turns = []  # the status and Retry-After for each of the next GETs, or None to serve that one
 paused, resume = threading.Event(), threading.Event()
 
 
@@ -29,6 +30,13 @@ class Server(http.server.BaseHTTPRequestHandler):
     def do_GET(self):
         connections.add(self.client_address)
         _, manner, name = self.path.split("/")
+        if busy_turns and (busy := busy_turns.pop(0)):
+            self.send_response(busy[0])
+            self.send_header("Retry-After", busy[1])
+            self.send_header("Content-Length", "0")
+            self.end_headers()
+            return
+
         if manner == "moves":
             self.send_response(302)
             self.send_header("Location", f"{URL}/good/{name}")

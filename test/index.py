@@ -25,6 +25,15 @@ assert shell("prices.blocks /dev/stdout").stdout == (
     b"blockfetch 1\nlength 354\nblock-size 4096\nsha256 %s\n2e0ec2fc15745aa8 %s\n" % (DIGEST, DIGEST)
 )
 
+write("letters", b"AAAABBBBCC")
+assert shell("letters /dev/stdout --block-size 4").stdout == (
+    b"blockfetch 1\nlength 10\nblock-size 4\n"
+    b"sha256 fa5154cd42c265c5b0566afd6a185368d6cb42e0078f06c451ac2c8a5081cc4b\n"
+    b"796356d00bf160ac 63c1dd951ffedf6f7fd968ad4efa39b8ed584f162f46e715114ee184f8de9201\n"
+    b"306cbe8c5ae55658 4a8d8134f29b0b7b60c126f5532bc9f5d9bb73037373cf6fb872d81f1dcefdfd\n"
+    b"d75caba84d6df4ea a56362a10c816abf206d72cb914e2d5ca454eb9c7e744f88b1a1422c379e9942\n"
+)
+
 # A standard stream may be added to a file, which keeps what it had.
 for stream in ["/dev/stdout >>", "/dev/fd/1 >>", "/dev/.//stdout >>", "/dev/stderr 2>>", "/dev/fd/2 2>>"]:
     write("log", b"earlier\n")
