@@ -1,11 +1,5 @@
 # Notes
 
-## Open questions about the spec
-- Is six hours the right limit on waiting for a busy server? `--wait-if-busy` was asked to wait again
-  whenever a server is still busy, but rule 8 forbids waiting without end. So a try doesn't start a wait
-  that would end over six hours after its first busy answer. The limit is for each try, as the other time
-  limits are, so a server that's busy before every range but then serves it can take longer in all.
-
 ## Rules that must always hold
 1. My old file stays untouched until the new one has the length and checksum that the publisher gave.
 2. Every byte of the new file comes from exactly one piece, which was either reused or downloaded.
@@ -49,6 +43,8 @@
   read to its end is reported as a broken connection, whatever the cause.
 - A date in `Retry-After` is measured from the answer's own `Date`, so the two clocks needn't agree.
   Without a readable `Date`, it's measured by my clock.
+- A try doesn't start a wait that would end over six hours after its first busy answer. The limit is for
+  each try, so a server that's busy before every range but then serves it can take longer in all.
 - A server that's busy past the six hours is given up as soon as it asks for that wait, and is reported as
   `it's busy for too long`. For the list, the update fails. For a range, the next server is asked, and that
   address isn't asked again in this update, nor is the one that it redirected to. A mirror on the server
