@@ -3,6 +3,7 @@ import codec
 import file_details
 import io
 import sha256
+import sim
 import time
 import unix
 import server/scenarios {
@@ -127,6 +128,27 @@ test "whatever fails, the list is the old one or the new one" {
     write_file("file", "abcde")
     write_file("list", list_of("old", 2).encode())
     check_all_or_nothing("index file list --block-size 2")
+  })
+}
+
+test "index doesn't write yesterday's list over today's" {
+  with_tool(() => {
+    write_file("file", yesterday)
+    write_file("next", yesterday.replace("a", "z"))
+    todays_list = list_of(yesterday.replace("a", "z"), 1).encode()
+
+    // It reads a block at a time, so it's then halfway through the file.
+    (outcome, _) = sim.pause_at_file_operation(
+      15,
+      1m,
+      () => run_command("index file list --block-size 1"),
+      _ => {
+        on_disk(() => io.rename("next", "file"))
+        write_file("list", todays_list)
+      },
+    )
+
+    expect outcome.exit_code == 3 and read_file("list") == todays_list
   })
 }
 
