@@ -152,6 +152,93 @@ test "index doesn't write yesterday's list over today's" {
   })
 }
 
+// A way for the path `file` to stop leading to cur/f. Most make it lead to what was next/f.
+table Move          | file: Literal {
+  renamed_over      | "cur/f"
+  renamed_away      | "cur/f"
+  made_a_link       | "cur/f"
+  folder_rotated    | "cur/f"
+  link_moved        | "link"
+  folder_link_moved | "folder_link/f"
+}
+
+fn prepare_moves() {
+  on_disk(() => {
+    for folder in ["cur", "next"] { io.make_folders("./{folder}") }
+    file_details.make_symlink("cur/f", "link")
+    file_details.make_symlink("cur", "folder_link")
+  })
+}
+
+fn Move.make(self) {
+  on_disk(() => match self {
+    :renamed_over => io.rename("next/f", "cur/f")
+    :renamed_away => io.rename("cur/f", "cur/g")
+    :made_a_link => {
+      io.rename("cur/f", "cur/g")
+      file_details.make_symlink("../next/f", "cur/f")
+    }
+    :folder_rotated => {
+      io.rename("cur", "prev")
+      io.rename("next", "cur")
+    }
+    :link_moved => {
+      io.remove("link")
+      file_details.make_symlink("next/f", "link")
+    }
+    :folder_link_moved => {
+      io.remove("folder_link")
+      file_details.make_symlink("next", "folder_link")
+    }
+  })
+}
+
+// `files` is everything on the disk just after the change.
+data Disturbed { outcome: CommandResult, files: Map<Text, Text> }
+
+// Runs a command, and makes a change just before one of its file operations. The test is run for
+// each of them. Returns none if the command ended first.
+fn run_with_change(command: Str, most_operations: Int, change: concurrent fn()) -> Disturbed? {
+  operation = each(1..=most_operations)
+  (outcome, files) = sim.pause_at_file_operation(
+    operation,
+    1m,
+    () => run_command(command),
+    _ => {
+      change()
+      all_files()
+    },
+  )
+
+  if operation == most_operations { expect files is none }  // So no operation is left out.
+  Disturbed { outcome, files: try files }
+}
+
+// Whether some file, such as an unfinished copy, already had all of these contents.
+fn Disturbed.had_written(self, contents: Str) -> Bool {
+  @files.any((_, found) => found.ends_with(contents))
+}
+
+test "index succeeds only with the list of what FILE leads to, whenever and however that changes" {
+  move = each(Move.all.map(way => some(way)) + [none])
+  file: Path = "{move?.file else "cur/f"}"
+  with_tool(() => {
+    prepare_moves()
+    write_file("cur/f", "abcde")
+    write_file("next/f", "abXde")
+    write_file("list", list_of("old", 2).encode())
+    run = run_with_change("index {file} list --block-size 2", 50, () => {
+      if move is some(way) { way.make() } else { write_file("cur/f", "changed in place") }
+    }) else return
+
+    if run.outcome.exit_code != 0 {
+      expect run.outcome.exit_code == 3 and read_file("list") == list_of("old", 2).encode()
+    } else if not run.had_written(list_of("abcde", 2).encode()) {
+      expect read_file("list") == list_of(on_disk(() => io.read(file)), 2).encode()
+    }
+  })
+}
+
 // ## update
 
 // In blocks of four, today's file has three that are new, and five that have moved.
