@@ -17,6 +17,7 @@
 13. With `--wait-if-busy`, a request that got a busy answer isn't sent to that server again sooner than it
     asked.
 14. An hour's announced maintenance doesn't fail an update that has `--wait-if-busy`.
+15. `index` never succeeds with the list of a file that was replaced while it read.
 
 ## Other rules that a user would notice
 - The list's format is our own, and README.md gives it.

@@ -1,4 +1,5 @@
 // The publisher's side: writes the block list for a file.
+import file_changes { Writer, save_by_writer }
 import io
 import sha256
 import ./block_list { BlockList, BlockSize, Checksums }
@@ -16,17 +17,45 @@ fn default_block_size(length: Size) -> BlockSize {
 
 // Writes the list of the file at `path` to `list`, unless that would destroy something else.
 pub fn write_list(path: Path, list: Path, chosen_block_size: BlockSize?) {
-  claim never uses files except [files.read, io.save]
-  claim before io.save(target, _, _) {
+  claim never uses files except [files.read, save_by_writer, Writer.add, Writer.sync, io.save]
+  claim before save_by_writer(target, _, _) {
     target == list and last refuse_other_file(target) returned _
   }
 
+  claim before io.save(target, _, _) {
+    target == list
+      and last refuse_other_file(target) returned _
+      and last fail_if_replaced(path, _) returned _
+  }
+
   refuse_other_file(list)
-  text = make_list(path, chosen_block_size).encode()
+  file = io.open(path)
+  seen = file.stat()
+  text = make_list(file, chosen_block_size).encode()
 
   // That can take minutes, in which a file may have been put there.
   refuse_other_file(list)
-  io.save(list, text)
+  save_by_writer(list, out => {
+    // The save replaces the old list only if this closure succeeds.
+    claim if succeeds { last fail_if_replaced(path, seen) returned _ }
+
+    out.add(text)
+    out.sync()  // This can be slow, so it comes before the last look.
+    fail_if_replaced(path, seen)
+  }) catch io.Error { reason: :invalid, .. } {
+    // A device or a standard stream can only be written directly.
+    fail_if_replaced(path, seen)
+    io.save(list, text)
+  }
+}
+
+// Fails unless `path` still leads to the file that was seen, with the same size and time.
+fn fail_if_replaced(path: Path, seen: io.Stat) fails io.Error {
+  claim if succeeds {
+    any io.stat(asked) returned found { asked == path and found == seen }
+  }
+
+  if io.stat(path) != seen { fail io.error(path, :changed) }
 }
 
 // Fails if there's an ordinary file at `path` that's neither empty nor a list.
@@ -48,8 +77,7 @@ fn is_standard_stream(path: Str) -> Bool {
 }
 
 // Fails if the file changes meanwhile, since the list would then describe no edition at all.
-fn make_list(path: Path, chosen_block_size: BlockSize?) -> BlockList {
-  file = io.open(path)
+fn make_list(file: io.File, chosen_block_size: BlockSize?) -> BlockList {
   file.fail_if_changed(() => {
     length = file.size()
     block_size = chosen_block_size else default_block_size(length)

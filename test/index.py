@@ -34,6 +34,9 @@ assert shell("letters /dev/stdout --block-size 4").stdout == (
     b"d75caba84d6df4ea a56362a10c816abf206d72cb914e2d5ca454eb9c7e744f88b1a1422c379e9942\n"
 )
 
+# FILE may be named by a descriptor, and is still the file that was read.
+assert shell("/dev/stdin /dev/stdout < prices.csv").stdout == LIST
+
 # A standard stream may be added to a file, which keeps what it had.
 for stream in ["/dev/stdout >>", "/dev/fd/1 >>", "/dev/.//stdout >>", "/dev/stderr 2>>", "/dev/fd/2 2>>"]:
     write("log", b"earlier\n")
