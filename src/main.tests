@@ -1768,6 +1768,53 @@ test "an update changes only the file and its own files, however it's named" {
   })
 }
 
+// ## Moves
+
+// Starts an update to today's file, whose list or first range comes after 20 seconds.
+fn start_held_update(path: Str, waits_for_list: Bool) -> scenarios.HostProcess {
+  Peers.files["held"] = copy today.bytes
+  Peers.refusals[if waits_for_list { "publisher list" } else { "held 0-23" }] = [
+    FakeResponse {
+      body: if waits_for_list { list_of(today, 4).encode() } else { today },
+      delay_ms: 20_000,
+    },
+  ]
+
+  publish(today)
+  list = "{peer_address("publisher")}/file.blocks"
+  process = start_command("update {peer_address("held")}/file {path} --list {list}")
+  wait(5s)
+  process
+}
+
+test "moving a folder or a link doesn't take a file back an edition" {
+  move = each(Move.folder_rotated, :link_moved)
+  tomorrow = today.replace("1111", "5555")
+  with_tool(() => {
+    prepare_moves()
+    for path in ["cur/f", "next/f"] { write_file(path, yesterday) }
+    first = start_held_update(move.file, waits_for_list: true)
+    move.make()
+    publish(tomorrow)
+    expect run_command(update_of(move.file)).exit_code == 0
+    expect first.wait_for_exit(1m) == 0
+    expect on_disk(() => io.read_text("{move.file}")) == tomorrow
+    expect read_file(if move is :folder_rotated { "prev/f" } else { "cur/f" }) == today
+  })
+}
+
+test "moving a folder or a link to it doesn't remove what's kept for another file" {
+  move = each(Move.folder_rotated, :folder_link_moved)
+  with_tool(() => {
+    prepare_moves()
+    for path in ["cur/f", "next/f", "next/f.blockfetch-kept"] { write_file(path, yesterday) }
+    process = start_held_update(move.file, waits_for_list: false)
+    move.make()
+    expect process.wait_for_exit(1m) == 0
+    expect on_disk(() => io.read_text("{move.file}.blockfetch-kept")) == yesterday
+  })
+}
+
 // ## Failures
 
 test "whatever fails, the file is yesterday's or today's" {
