@@ -152,19 +152,22 @@ test "index doesn't write yesterday's list over today's" {
   })
 }
 
-// A way for the path `file` to stop leading to cur/f. Most make it lead to what was next/f.
-table Move          | file: Literal {
-  renamed_over      | "cur/f"
-  renamed_away      | "cur/f"
-  made_a_link       | "cur/f"
-  folder_rotated    | "cur/f"
-  link_moved        | "link"
-  folder_link_moved | "folder_link/f"
+// A way for the path `file` to stop leading to cur/f. It then leads to `leads_to`, which is mostly
+// what was next/f, and the place that cur/f had is called `first_place`.
+table Move          | file: Literal   | leads_to: Str | first_place: Str {
+  renamed_over      | "cur/f"         | "cur/f"       | "cur/f"
+  renamed_away      | "cur/f"         | "cur/f"       | "cur/f"
+  made_a_link       | "cur/f"         | "next/f"      | "cur/f"
+  folder_rotated    | "cur/f"         | "cur/f"       | "prev/f"
+  links_rotated     | "cur/alias"     | "cur/alias"   | "prev/f"
+  link_moved        | "link"          | "next/f"      | "cur/f"
+  folder_link_moved | "folder_link/f" | "next/f"      | "cur/f"
 }
 
 fn prepare_moves() {
   on_disk(() => {
     for folder in ["cur", "next"] { io.make_folders("./{folder}") }
+    file_details.make_symlink("f", "cur/alias")
     file_details.make_symlink("cur/f", "link")
     file_details.make_symlink("cur", "folder_link")
   })
@@ -178,7 +181,7 @@ fn Move.make(self) {
       io.rename("cur/f", "cur/g")
       file_details.make_symlink("../next/f", "cur/f")
     }
-    :folder_rotated => {
+    :folder_rotated | :links_rotated => {
       io.rename("cur", "prev")
       io.rename("next", "cur")
     }
@@ -193,25 +196,27 @@ fn Move.make(self) {
   })
 }
 
-// `files` is everything on the disk just after the change.
-data Disturbed { outcome: CommandResult, files: Map<Text, Text> }
+// `files` is everything on the disk just after the change, and `had_asked` is whether the list had
+// been asked for by then.
+data Disturbed { outcome: CommandResult, files: Map<Text, Text>, had_asked: Bool }
 
 // Runs a command, and makes a change just before one of its file operations. The test is run for
 // each of them. Returns none if the command ended first.
 fn run_with_change(command: Str, most_operations: Int, change: concurrent fn()) -> Disturbed? {
   operation = each(1..=most_operations)
-  (outcome, files) = sim.pause_at_file_operation(
+  (outcome, seen) = sim.pause_at_file_operation(
     operation,
     1m,
     () => run_command(command),
     _ => {
       change()
-      all_files()
+      (all_files(), not Peers.visits.is_empty())
     },
   )
 
-  if operation == most_operations { expect files is none }  // So no operation is left out.
-  Disturbed { outcome, files: try files }
+  if operation == most_operations { expect seen is none }  // So no operation is left out.
+  (files, had_asked) = try seen
+  Disturbed { outcome, files, had_asked }
 }
 
 // Whether some file, such as an unfinished copy, already had all of these contents.
@@ -1812,6 +1817,46 @@ test "moving a folder or a link to it doesn't remove what's kept for another fil
     move.make()
     expect process.wait_for_exit(1m) == 0
     expect on_disk(() => io.read_text("{move.file}.blockfetch-kept")) == yesterday
+  })
+}
+
+// The names that were made, changed or removed after the change, but for a removed unfinished copy.
+fn Disturbed.changed_since(self) -> List<Text> {
+  now = all_files()
+  (now.keys() + @files.keys().filter(name => not name.contains("/."))).filter(
+    name => now.get(name) != @files.get(name)
+  )
+}
+
+fn belongs_to(name: Str, file: Str) -> Bool {
+  name.strip_prefix(file) is some("" | ".blockfetch-lock" | ".blockfetch-kept")
+}
+
+test "an update stays with the file that it started on, whenever and however that's moved" {
+  set_time_limit(120s)
+  (move, options) = (each(Move.all), each("", "--no-resume"))
+  with_tool(() => {
+    prepare_moves()
+    write_file("cur/f", "AAAA")
+    write_file("next/f", "AAAAZZZZ")
+    write_file("next/f.blockfetch-kept", "YYYY")
+    publish("AAAABBBB")
+    run = run_with_change("{update_of(move.file)} {options}", 120, () => move.make()) else return
+
+    changed = run.changed_since()
+    stayed = changed.all(name => belongs_to(name, move.first_place))
+    if not run.had_asked {
+      // It may not have started on a file yet, but it mustn't take a part of each.
+      expect stayed or changed.all(name => belongs_to(name, move.leads_to))
+      expect run.outcome.exit_code is 0 | 3
+    } else if move is :renamed_over | :renamed_away | :made_a_link {
+      expect stayed
+      if not run.had_written("AAAABBBB") {
+        expect run.outcome.exit_code == 3 and not changed.has("cur/f")
+      }
+    } else {
+      expect stayed and run.outcome.exit_code == 0 and read_file(move.first_place) == "AAAABBBB"
+    }
   })
 }
 
