@@ -13,7 +13,7 @@
 9. Two updates of one file never run at once.
 10. I don't download again a full block that's kept intact, except in a small gap between missing ranges.
 11. Nothing that's kept ever puts a wrong byte, or another edition's, in my file.
-12. An update changes only my file and its own files beside it.
+12. An update changes only the file that it started on, and that file's own files beside it.
 13. With `--wait-if-busy`, a request that got a busy answer isn't sent to that server again sooner than it
     asked.
 14. An hour's announced maintenance doesn't fail an update that has `--wait-if-busy`.
@@ -77,7 +77,8 @@
 - The file is rewritten even if it was up to date, and keeps its permissions.
 - The lock's file is beside the file that a symbolic link leads to, and any user may write it. If FILE's
   name has over 239 bytes, the lock's has its SHA-256 in its place. Two hard links count as two files,
-  since an update replaces only one of them. On a disk without locks, an update fails.
+  since an update replaces only one of them. On a disk without locks, or with a symbolic link at the
+  lock's name, an update fails.
 - The kept file is placed and named as the lock's is. It's made at the first downloaded block, and only
   its owner may read it. That's the user who runs the update, or under root the owner of my file.
 - The N of `kept N downloaded bytes` is what this update added. So a retry that downloads nothing prints

@@ -6,7 +6,7 @@ limits src/main.stet
   // An update's own files are beside $2, or beside the file that it links to, and a limit can't name
   // either. So only these modules may change files, and their claims give the path of each change.
   may edit anything
-  only src/index, src/kept, src/lock, src/new_file may use files except files.read
+  only src/draft, src/index, src/kept, src/lock, src/new_file, src/own_files may use files except files.read
   only src/own_files may use file_details.resolve_link, system.Path.parent
   nobody may use other opt-outs
   may connect to $1, $--list, each $--mirror

@@ -1,6 +1,5 @@
 // The blocks that updates have downloaded, in a file that outlasts a failure. It has just their
 // bytes, in the order that they came. Trouble with it is a warning, and never fails an update.
-import file_changes
 import file_details
 import io
 import system { Disk }
@@ -27,7 +26,15 @@ pub type Kept {
   disk_limit: Int? = none,  // the size past which the new file wouldn't fit on the disk
   has_warned: Bool = false,
 }
-  claim if @output is :open(file) { file.name == @own.kept.display() }
+  claim if @output is :open(file) { is_kept_file(file, @own) }
+
+spec fn is_kept_name(folder: io.Folder, name: Str, own: OwnFiles) -> Bool {
+  folder == own.folder and name == own.kept
+}
+
+spec fn is_kept_file(file: io.File, own: OwnFiles) -> Bool {
+  file.name == own.folder.name_of(own.kept)
+}
 
 pub fn Kept.new(own: OwnFiles) -> Kept { Kept { own } }
 
@@ -44,7 +51,7 @@ pub fn Kept.find_blocks(edit self, list: BlockList) fails io.Error {
 
   // No block that the search finds is forgotten, even by a trim.
   claim every search.find_blocks(searched, file, _) returned found {
-    searched == list and file.path == @own.kept and has_all(@places, found)
+    searched == list and file.name == @own.kept and has_all(@places, found)
   }
 
   claim every search.find_blocks(_, file, _) returned _ {
@@ -57,7 +64,7 @@ pub fn Kept.find_blocks(edit self, list: BlockList) fails io.Error {
   if @output is :stopped { return }
 
   {
-    size = size_of_file(@own.kept) else return
+    size = size_of_file(@own) else return
 
     // Even an update that's interrupted mustn't leave too much.
     if size > room_for(list) { as_cleanup(() => @search(list)) } else { @search(list) }
@@ -73,7 +80,7 @@ spec fn has_all(places: [Size?], found: [Size?]) -> Bool {
 }
 
 fn Kept.search(edit self, list: BlockList) fails io.Error {
-  earlier = old_file.open(@own.kept)
+  earlier = old_file.open(@own.folder, @own.kept)
   @places = search.find_blocks(list, earlier)
   @earlier = earlier
   @make_room(list, 0)
@@ -100,7 +107,7 @@ pub fn Kept.add(edit self, list: BlockList, index: Size, block: Block) -> Bool {
   require index < list.blocks.size, @places.size == list.blocks.size, list.has_block(index, block)
   claim never uses files except [files.read, Kept.make_room, io.File.write_at]
   claim @own == old @own and @places.size == list.blocks.size
-  claim before io.File.write_at(file, _, _) { file.name == (old @own).kept.display() }
+  claim before io.File.write_at(file, _, _) { is_kept_file(file, old @own) }
 
   // The file never grows past twice the edition's length.
   claim before io.File.write_at(_, at, bytes) { at + bytes.size <= 2 * list.length }
@@ -135,22 +142,22 @@ fn space_left(file: io.File, to_write: Int) -> Int {
 fn Kept.make_room(edit self, list: BlockList, more: Size) fails io.Error {
   claim never uses files except [
     files.read,
-    io.create_new,
-    io.open_to_write,
+    io.Folder.create_new,
+    io.Folder.open_to_write,
     file_details.set_metadata,
     io.File.write_at,
     io.File.resize,
   ]
 
   // Each of those is on the kept file.
-  claim before io.create_new(path, _) { path == (old @own).kept }
-  claim before io.open_to_write(path, _, _) { path == (old @own).kept }
+  claim before io.Folder.create_new(folder, name) { is_kept_name(folder, name, old @own) }
+  claim before io.Folder.open_to_write(folder, name) { is_kept_name(folder, name, old @own) }
   claim before file_details.set_metadata<io.File>(file, below) {
-    file.name == (old @own).kept.display() and below == ""
+    is_kept_file(file, old @own) and below == ""
   }
 
-  claim before io.File.write_at(file, _, _) { file.name == (old @own).kept.display() }
-  claim before io.File.resize(file, _) { file.name == (old @own).kept.display() }
+  claim before io.File.write_at(file, _, _) { is_kept_file(file, old @own) }
+  claim before io.File.resize(file, _) { is_kept_file(file, old @own) }
 
   if @output is :not_open { @open_output() }
   :open(file) = @output else return
@@ -204,10 +211,10 @@ fn move_bytes(file: io.File, from: Size, to: Size, size: Size) fails io.Error {
 }
 
 fn Kept.open_output(edit self) fails io.Error {
-  file = if size_of_file(@own.kept) is not none {
-    io.open_to_write(@own.kept, create: false)
+  file = if size_of_file(@own) is not none {
+    @own.folder.open_to_write(@own.kept, create: false)
   } else {
-    io.create_new(@own.kept, replacing: @own.target)
+    @own.folder.create_new(@own.kept, replacing: @own.target)
   }
 
   make_private(file, @own)
@@ -216,9 +223,9 @@ fn Kept.open_output(edit self) fails io.Error {
 }
 
 // Fails if something other than an ordinary file is there, even a link to one.
-fn size_of_file(path: Path) -> Int? fails io.Error {
-  stat = try io.stat_no_follow(path)
-  if stat.kind is not :file { fail io.error(path, :not_file) }
+fn size_of_file(own: OwnFiles) -> Int? fails io.Error {
+  stat = try own.folder.stat(own.kept)
+  if stat.kind is not :file { fail own.folder.error(own.kept, :not_file) }
   stat.size
 }
 
@@ -226,11 +233,11 @@ fn size_of_file(path: Path) -> Int? fails io.Error {
 fn make_private(file: io.File, own: OwnFiles) fails io.Error {
   opened = file_details.metadata_of(file)
   is_only_name = opened.links == 1
-    and file_details.metadata(own.kept, follow: false) is some(named)
+    and file_details.metadata_in(own.folder, own.kept) is some(named)
     and named.is_same_file(opened)
   if not is_only_name { fail file.error(:link) }
 
-  target = file_details.metadata(own.target, follow: true)
+  target = file_details.metadata_in(own.folder, own.target)
   if opened.user != Process.user() and opened.user != target?.user { fail file.error(:denied) }
 
   // A disk that has no modes can refuse this, but there the two files have the same one.
@@ -241,14 +248,19 @@ fn make_private(file: io.File, own: OwnFiles) fails io.Error {
 
 // Removes all that's kept, and from then on neither keeps nor finds anything.
 pub fn Kept.discard(edit self) {
-  claim never uses files except [file_changes.remove_file]
-  claim before file_changes.remove_file(path, _) { path == (old @own).kept }
-  claim file_changes.remove_file called and @own == old @own
+  claim never uses files except [files.read, io.Folder.remove]
+  claim before io.Folder.remove(folder, name) { is_kept_name(folder, name, old @own) }
+  claim remove_file called and @own == old @own
 
   @output = :stopped
-  as_cleanup(() => file_changes.remove_file(@own.kept)) catch e {
-    if e.reason is not :missing { @warn(e) }
-  }
+  as_cleanup(() => remove_file(@own)) catch e { @warn(e) }
+}
+
+// Removes whatever has the kept file's name, unless it's a folder.
+fn remove_file(own: OwnFiles) fails io.Error {
+  stat = own.folder.stat(own.kept) else return
+  if stat.kind is :folder { fail own.folder.error(own.kept, :is_folder) }
+  own.folder.remove(own.kept)
 }
 
 fn Kept.stop(edit self, trouble: io.Error) {

@@ -16,17 +16,20 @@ pub fn acquire(path: Path, own: OwnFiles) -> io.File fails Busy | io.Error {
   // It changes only the lock's file, and only if it has just made that.
   claim never uses files except [
     files.read,
-    io.create_new,
-    io.open_to_write,
+    io.Folder.create_new,
+    io.Folder.open_to_write,
     io.File.lock,
     file_details.set_metadata,
   ]
 
-  claim before io.create_new(made, _) { made == own.lock }
-  claim before io.open_to_write(opened, create, _) { opened == own.lock and not create }
-  claim before io.File.lock(file, _, _) { file.name == own.lock.display() }
+  claim before io.Folder.create_new(folder, made) { folder == own.folder and made == own.lock }
+  claim before io.Folder.open_to_write(folder, opened, create) {
+    folder == own.folder and opened == own.lock and not create
+  }
+
+  claim before io.File.lock(file, _, _) { file.name == own.folder.name_of(own.lock) }
   claim before file_details.set_metadata<io.File>(file, below) {
-    file.name == own.lock.display() and below == "" and io.create_new returned _
+    file.name == own.folder.name_of(own.lock) and below == "" and io.Folder.create_new returned _
   }
 
   file = open_or_create(path, own)
@@ -35,9 +38,9 @@ pub fn acquire(path: Path, own: OwnFiles) -> io.File fails Busy | io.Error {
 }
 
 fn open_or_create(path: Path, own: OwnFiles) -> io.File fails io.Error {
-  file = io.create_new(own.lock, replacing: none) catch e {
+  file = own.folder.create_new(own.lock, replacing: none) catch e {
     if e.reason is not :exists { fail io.error(path, e.reason) }
-    return io.open_to_write(own.lock, create: false)
+    return own.folder.open_to_write(own.lock, create: false)
   }
 
   // Only a user who may write it can lock it, so one run under sudo would otherwise keep the usual

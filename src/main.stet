@@ -12,6 +12,7 @@ import ./download
 import ./index
 import ./lock
 import ./new_file
+import ./own_files
 import ./update
 
 claim never uses files except [files.read, run_update, run_index]
@@ -133,6 +134,8 @@ fn run_update(job: update.Job) -> u8 {
         // A downloaded block has been checked already, so this one was reused.
         new_file.Mismatch(:wrong_block(_)) =>
           io.report(file_failed, "blockfetch: the old file changed during the update")
+        own_files.Replaced(_) =>
+          io.report(file_failed, "blockfetch: the file was moved or replaced during the update")
         io.Error(reason) => io.report(file_failed, "blockfetch: {reason}")
       }
 

@@ -196,9 +196,14 @@ fn Move.make(self) {
   })
 }
 
-// `files` is everything on the disk just after the change, and `had_asked` is whether the list had
-// been asked for by then.
-data Disturbed { outcome: CommandResult, files: Map<Text, Text>, had_asked: Bool }
+// `earlier` and `files` are everything on the disk just before and after the change, and
+// `had_asked` is whether the list had been asked for by then.
+data Disturbed {
+  outcome: CommandResult,
+  earlier: Map<Text, Text>,
+  files: Map<Text, Text>,
+  had_asked: Bool,
+}
 
 // Runs a command, and makes a change just before one of its file operations. The test is run for
 // each of them. Returns none if the command ended first.
@@ -209,19 +214,20 @@ fn run_with_change(command: Str, most_operations: Int, change: concurrent fn()) 
     1m,
     () => run_command(command),
     _ => {
+      earlier = all_files()
       change()
-      (all_files(), not Peers.visits.is_empty())
+      (earlier, all_files(), not Peers.visits.is_empty())
     },
   )
 
   if operation == most_operations { expect seen is none }  // So no operation is left out.
-  (files, had_asked) = try seen
-  Disturbed { outcome, files, had_asked }
+  (earlier, files, had_asked) = try seen
+  Disturbed { outcome, earlier, files, had_asked }
 }
 
 // Whether some file, such as an unfinished copy, already had all of these contents.
 fn Disturbed.had_written(self, contents: Str) -> Bool {
-  @files.any((_, found) => found.ends_with(contents))
+  @earlier.any((_, found) => found.ends_with(contents))
 }
 
 test "index succeeds only with the list of what FILE leads to, whenever and however that changes" {
@@ -1778,12 +1784,14 @@ test "an update changes only the file and its own files, however it's named" {
 // Starts an update to today's file, whose list or first range comes after 20 seconds.
 fn start_held_update(path: Str, waits_for_list: Bool) -> scenarios.HostProcess {
   Peers.files["held"] = copy today.bytes
-  Peers.refusals[if waits_for_list { "publisher list" } else { "held 0-23" }] = [
-    FakeResponse {
-      body: if waits_for_list { list_of(today, 4).encode() } else { today },
-      delay_ms: 20_000,
-    },
-  ]
+  if waits_for_list {
+    list_answer = FakeResponse { body: list_of(today, 4).encode(), delay_ms: 20_000 }
+    Peers.refusals["publisher list"] = [list_answer]
+  } else {
+    for span in ["0-23", "0-29"] {
+      Peers.refusals["held {span}"] = [FakeResponse { body: today, delay_ms: 20_000 }]
+    }
+  }
 
   publish(today)
   list = "{peer_address("publisher")}/file.blocks"
@@ -1817,6 +1825,21 @@ test "moving a folder or a link to it doesn't remove what's kept for another fil
     move.make()
     expect process.wait_for_exit(1m) == 0
     expect on_disk(() => io.read_text("{move.file}.blockfetch-kept")) == yesterday
+  })
+}
+
+test "a file that takes FILE's name is left alone, and so is what's kept for it" {
+  (waits_for_list, had_file) = (each(true, false), each(true, false))
+  with_tool(() => {
+    if had_file { write_file("file", yesterday) }
+    process = start_held_update("file", waits_for_list)
+    write_file(kept_file, "the other file's".repeat(10))
+    on_disk(() => io.save("file", "another file"))
+    var before = all_files()
+    before.retain((name, _) => not name.starts_with("."))  // The unfinished copy will be removed.
+    expect process.wait_for_exit(1m) == 3
+    expect process.stderr() == "blockfetch: the file was moved or replaced during the update\n"
+    expect all_files() == before
   })
 }
 
@@ -1909,6 +1932,40 @@ test "an edition that's published during an update isn't mixed in" {
 
     expect update_with("").exit_code == 0
     expect read_file("file") == tomorrow
+  })
+}
+
+test "a file that may not be written isn't replaced, but its folder needn't be readable" {
+  with_tool(() => {
+    write_file("drop/file", yesterday)
+    publish(today)
+    on_disk(() => file_details.chmod("drop/file", 0o444))
+    expect run_command(update_of("drop/file"))
+      == CommandResult { exit_code: 3, stderr: "blockfetch: \"drop/file\": access is denied\n" }
+
+    on_disk(() => {
+      file_details.chmod("drop/file", 0o644)
+      file_details.chmod("drop", 0o300)
+    })
+
+    expect run_command(update_of("drop/file")) == CommandResult { stdout: report(6, 24) }
+    expect read_file("drop/file") == today and read_file("drop/{kept_file}") is none
+  })
+}
+
+test "a disk that can't sync a folder is updated too" {
+  with_office(() => {
+    main_host().edit_disk(disk => disk.can_sync_folders = false)
+    expect update_with("") == CommandResult { stdout: report(6, 24) }
+  })
+}
+
+test "a path that can't lead to a file is refused, and nothing is made" {
+  with_office(() => {
+    path = each("file/", "file/.", "file/file", "gone/", "gone/.", "gone/..")
+    before = all_files()
+    expect run_command(update_of(path) + " {mirror("mirror", today)}").exit_code == 3
+    expect all_files() == before
   })
 }
 

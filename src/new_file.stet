@@ -1,9 +1,12 @@
 // Writes the new file. This is the only place that does, and it trusts no block that it's given.
-import file_changes { Writer, save_by_writer }
+import file_changes { Writer }
 import io
 import sha256
 import ./block_list { Block, BlockList }
+import ./draft
 import ./kept { Kept }
+import ./old_file { OldFile }
+import ./own_files { OwnFiles }
 import ./plan { Piece, Plan }
 
 // Bytes of the new file, by where they came from. `kept` is the part of `reused` that came from
@@ -45,23 +48,24 @@ spec fn bytes_in(list: BlockList, first: Int, end: Int) -> Int {
 // `wrong_file` means that the list contradicts itself: each block fits it, but the whole doesn't.
 pub type Mismatch = wrong_block(offset: Size) | wrong_file
 
-// Replaces the file at `path` with the list's edition, or else leaves it as it is. `supply` is
+// Replaces `old_copy` with the list's edition, or else leaves it as it is. `supply` is
 // asked for each block of each piece, in order. If a kept block is wrong, it's asked again, to
 // download just that one.
 pub fn save<E>(
-  path: Path,
+  own: OwnFiles,
+  old_copy: OldFile,
   list: BlockList,
   plan: Plan,
   supply: fn(Piece, Size) -> Block fails E | io.Error,
-) -> Totals fails E | Mismatch | io.Error {
-  claim never uses files except [files.read, save_by_writer, assemble, Kept.add]
-  claim save_by_writer.calls.size <= 1
-  claim before save_by_writer(target, durable, _) { target == path and durable }
-  claim if succeeds { save_by_writer returned _ }
+) -> Totals fails E | Mismatch | own_files.Replaced | io.Error {
+  claim never uses files except [files.read, draft.save, assemble, Kept.add]
+  claim draft.save.calls.size <= 1
+  claim before draft.save(place, replaced, _) { place == own and replaced == old_copy }
+  claim if succeeds { draft.save returned _ }
   claim if succeeds { result.is_right(list, plan) }
 
   var totals = Totals {}
-  save_by_writer(path, out => {
+  draft.save(own, old_copy, out => {
     // The save replaces the old file only if this closure succeeds.
     claim if succeeds { has_written_edition(out, list) }
 

@@ -7,7 +7,9 @@ with Fs, Disk, FileInfo, FileControl = FakeDisk.new()
 fn save_blocks(list: BlockList, blocks: [Str]) -> Totals {
   io.save("file", "old")
   places = plan.Places { in_old_file: [0, none, none], in_kept: [none, none, none] }
-  save("file", list, plan.make(places, list.block_size, 0), (_, index) => {
+  own = own_files.of("file")
+  old_copy = old_file.open(own.folder, own.target)
+  save(own, old_copy, list, plan.make(places, list.block_size, 0), (_, index) => {
     expect io.read_text("file") == "old"
     Block.new(copy blocks[index].bytes)
   })

@@ -3,7 +3,7 @@
 import io
 
 // If there's no file yet, `file` is none and it reads as an empty one.
-pub type OldFile { pub readonly path: Path, file: io.File?, pub readonly length: Size }
+pub type OldFile { pub readonly name: Text, file: io.File?, pub readonly length: Size }
   claim @file is not none or @length == 0
 
 // The old file has this length, and each read of it so far has agreed with `contents`. Another
@@ -11,38 +11,35 @@ pub type OldFile { pub readonly path: Path, file: io.File?, pub readonly length:
 pub spec fn OldFile.holds(self, contents: [u8]) -> Bool {
   contents.size == @length
     and every OldFile.read(file, at, got) returned _ {
-      if file.path == @path { appears_at(contents, got, at) }
+      if file.name == @name { appears_at(contents, got, at) }
     }
 }
 
 // Fails if something other than an ordinary file is there.
-pub fn exists(path: Path) -> Bool fails io.Error {
-  stat = io.stat(path) else return false
-  if stat.kind is :folder { fail io.error(path, :is_folder) }
-  if stat.kind is not :file { fail io.error(path, :not_file) }
-  true
-}
-
-pub fn open(path: Path) -> OldFile fails io.Error {
-  claim if succeeds { result.path == path }
+pub fn open(folder: io.Folder, name: Str) -> OldFile fails io.Error {
+  claim if succeeds { result.name == name }
 
   // The length is the whole file's, so that the search leaves none of it out.
   claim if succeeds {
     if result.file is some(file) {
-      file.name == path.display() and any io.File.size(sized) returned size {
-        sized.name == file.name and size == result.length
-      }
+      (any io.Folder.open(_, asked) returned opened { asked == name and opened.name == file.name })
+        and any io.File.size(sized) returned size {
+          sized.name == file.name and size == result.length
+        }
     } else {
-      any io.stat(asked) returned stat { asked == path and stat is none }
+      any io.Folder.open(_, asked) failed e { asked == name and e.reason is :missing }
     }
   }
 
-  if not exists(path) { return OldFile { path, file: none, length: 0 } }
+  file = folder.open(name) catch io.Error { reason: :missing, .. } {
+    return OldFile { name, file: none, length: 0 }
+  }
 
-  file = io.open(path)
   length = file.size()
-  OldFile { path, file, length }
+  OldFile { name, file, length }
 }
+
+pub fn OldFile.stat(self) -> io.Stat? fails io.Error { @file?.stat() }
 
 // Fills `into` with the bytes at this offset.
 pub fn OldFile.read(self, at: Int, edit into: [u8]) fails io.Error {

@@ -5,7 +5,7 @@ with Fs, Disk, FileInfo, FileControl = FakeDisk.new()
 
 fn search_in(old_bytes: [u8], list: BlockList, step: Size = 1 << 22) -> List<Size?> {
   io.save("old", old_bytes)
-  find_blocks(list, old_file.open("old"), step)
+  find_blocks(list, old_file.open(io.Folder.open_to_read("."), "old"), step)
 }
 
 test "a full block is found if it's anywhere in the old file" (
@@ -37,7 +37,8 @@ test "a short last block is found where it's likely to be" {
 }
 
 test "with no old file, nothing is found" {
-  expect find_blocks(list_of("abcdef", 4), old_file.open("gone")) == [none, none]
+  expect find_blocks(list_of("abcdef", 4), old_file.open(io.Folder.open_to_read("."), "gone"))
+    == [none, none]
 }
 
 // A Thue-Morse word and its opposite have the same polynomial checksum.

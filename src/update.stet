@@ -30,6 +30,7 @@ pub data StaleList { listed: Size, stated: Int }
 pub fn run(job: Job, edit kept_bytes: Size) -> Totals {
   claim never uses files except [
     files.read,
+    own_files.of,
     lock.acquire,
     new_file.save,
     Kept.find_blocks,
@@ -45,30 +46,30 @@ pub fn run(job: Job, edit kept_bytes: Size) -> Totals {
 
   // The list is fetched under the file's lock, so it's no older than the last update's.
   claim before own_files.of(path) { path == job.file }
-  claim before lock.acquire(path, own) { path == job.file and last own_files.of returned own }
+  claim own_files.of.calls.size <= 1
+  claim before lock.acquire(path, own) { path == job.file and is_the_updates(own) }
   claim before remote.Client.fetch_list(_, _) { lock.acquire(path: job.file) returned _ }
 
   // What's kept is beside that file too, and is changed only under the lock. Without `resumes` it's
   // only discarded, and otherwise it's left alone until the list has come.
   claim before Kept.find_blocks(kept, list) {
-    last own_files.of returned own
-      and kept.own == own
-      and last remote.Client.fetch_list returned list
+    is_the_updates(kept.own) and last remote.Client.fetch_list returned list
   }
 
-  claim before Kept.add(kept, _, _, _) { last own_files.of returned own and kept.own == own }
+  claim before Kept.add(kept, _, _, _) { is_the_updates(kept.own) }
   claim before Kept.discard(kept) {
     lock.acquire returned _
       and (not job.resumes or new_file.save returned _)
-      and last own_files.of returned own
-      and kept.own == own
+      and is_the_updates(kept.own)
   }
 
   // An update has one list, which is the publisher's, and saves that edition once.
   claim before remote.Client.fetch_list(_, address) { address == job.list }
   claim remote.Client.fetch_list.calls.size <= 1 and new_file.save.calls.size <= 1
-  claim before new_file.save(path, list, _, _) {
-    path == job.file and last remote.Client.fetch_list returned list
+  claim before new_file.save(own, replaced, list, _, _) {
+    is_the_updates(own)
+      and (any old_file.open(_, name) returned opened { name == own.target and opened == replaced })
+      and last remote.Client.fetch_list returned list
   }
 
   // Until it has that list, a request and its redirects can reach only the publisher's servers.
@@ -81,7 +82,7 @@ pub fn run(job: Job, edit kept_bytes: Size) -> Totals {
   }
 
   // The plan is the right one for what the search found, and for the gap that was asked for.
-  claim before new_file.save(_, list, pieces, _) {
+  claim before new_file.save(_, _, list, pieces, _) {
     any plan.make(given) returned _ {
       pieces.is_right(given, list.block_size, job.join_gap)
         and last search.find_blocks(searched, _, _) returned found
@@ -92,16 +93,17 @@ pub fn run(job: Job, edit kept_bytes: Size) -> Totals {
   }
 
   // What the old file holds is downloaded only in a small gap.
-  claim before new_file.save(_, list, pieces, _) {
-    any old_file.open(path) returned old_copy {
-      path == job.file and every contents: List<u8> {
-        if old_copy.holds(contents) { downloads_little(pieces, contents, list, job.join_gap) }
-      }
+  claim before new_file.save(_, _, list, pieces, _) {
+    any old_file.open(folder, name) returned old_copy {
+      (any own_files.of returned own { folder == own.folder and name == own.target })
+        and every contents: List<u8> {
+          if old_copy.holds(contents) { downloads_little(pieces, contents, list, job.join_gap) }
+        }
     }
   }
 
   // So is what's kept, which is the other file that's searched.
-  claim before new_file.save(_, list, pieces, _) {
+  claim before new_file.save(_, _, list, pieces, _) {
     every search.find_blocks(_, searched, _) returned _ {
       every contents: List<u8> {
         if searched.holds(contents) { downloads_little(pieces, contents, list, job.join_gap) }
@@ -112,7 +114,7 @@ pub fn run(job: Job, edit kept_bytes: Size) -> Totals {
   // With nothing to download, the publisher is asked once, and another length stops the save.
   claim remote.stated_length.calls.size <= 1
   claim before remote.stated_length(address, _) { address == job.servers[0] }
-  claim before new_file.save(_, list, pieces, _) {
+  claim before new_file.save(_, _, list, pieces, _) {
     (any piece in pieces.pieces { piece.source is :server })
       or any remote.stated_length returned stated { stated is none or stated == list.length }
   }
@@ -148,7 +150,7 @@ pub fn run(job: Job, edit kept_bytes: Size) -> Totals {
 
   // Nor can its bytes fail the save. A wrong block there is one that was reused.
   claim if fails new_file.Mismatch(:wrong_block(offset)) {
-    any new_file.save(_, list, pieces, _) failed _ {
+    any new_file.save(_, _, list, pieces, _) failed _ {
       any piece in pieces.pieces {
         piece.source is :old_file(_) and offset == piece.first * list.block_size
       }
@@ -156,18 +158,19 @@ pub fn run(job: Job, edit kept_bytes: Size) -> Totals {
   }
 
   claim if succeeds {
-    any new_file.save(_, list, pieces, _) returned _ { result.is_right(list, pieces) }
+    any new_file.save(_, _, list, pieces, _) returned _ { result.is_right(list, pieces) }
   }
 
   own = own_files.of(job.file)
   _lock = lock.acquire(job.file, own)
   var kept = Kept.new(own)
   if not job.resumes { kept.discard() }
-  old_copy = old_file.open(job.file)
+  old_copy = old_file.open(own.folder, own.target)
 
   // Nothing checks the list, so it can't come from a mirror, which may have an older one.
   publisher = remote.Client.new([job.list, job.servers[0]], job.waits_if_busy)
   list = publisher.fetch_list(job.list) catch fault { fail NoList { fault } }
+  own.fail_if_replaced(old_copy)
   kept.find_blocks(list)
   in_old_file = search.find_blocks(list, old_copy)
   places = plan.Places { in_old_file, in_kept: kept.places }
@@ -197,7 +200,7 @@ pub fn run(job: Job, edit kept_bytes: Size) -> Totals {
 
   client = remote.Client.new(job.servers + [job.list], job.waits_if_busy)
   var missing = Download.new(client, list, job.servers)
-  totals = new_file.save(job.file, list, planned, (piece, index) => {
+  totals = new_file.save(own, old_copy, list, planned, (piece, index) => {
     // A block really comes from where its piece says, which is how it's counted.
     claim if piece.source is :server {
       OldFile.read never called
@@ -223,6 +226,7 @@ pub fn run(job: Job, edit kept_bytes: Size) -> Totals {
     match piece.source {
       :server => {
         block = missing.block(index, piece.end)
+        own.fail_if_replaced(old_copy)
         if kept.add(list, index, block) { kept_bytes += block.bytes.size }
         block
       }
@@ -237,6 +241,10 @@ pub fn run(job: Job, edit kept_bytes: Size) -> Totals {
 
   kept.discard()
   totals
+}
+
+spec fn is_the_updates(own: own_files.OwnFiles) -> Bool {
+  any own_files.of returned found { found == own }
 }
 
 spec fn downloads_little(

@@ -68,6 +68,19 @@ publish(old, new)
 subprocess.run([PROGRAM, "update", f"{URL}/good/data", "link"], check=True, capture_output=True)
 assert os.path.islink("link") and read("office/data") == new
 
+# An update stays with its file when the folder is rotated, and leaves the new folder's files alone.
+publish(old, new)
+process = start_paused_update()
+os.rename("office", "prev")
+os.mkdir("office")
+write("office/data", b"another file")
+write(KEPT, b"its kept bytes")
+resume.set()
+assert process.communicate()[1] == "" and process.returncode == 0 and read("prev/data") == new
+assert read("office/data") == b"another file" and read(KEPT) == b"its kept bytes"
+assert sorted(os.listdir("prev")) == ["data", "data.blockfetch-lock"]
+os.remove(KEPT)
+
 # A block that changes after it was found isn't used.
 publish(old, new)
 process = start_paused_update()
