@@ -1883,6 +1883,27 @@ test "an update stays with the file that it started on, whenever and however tha
   })
 }
 
+// ## Access
+
+test "a file that's made private during a download stays private" {
+  with_office(() => {
+    process = start_held_update("file", waits_for_list: false)
+    on_disk(() => {
+      file_details.chmod("file", 0o600)
+      file_details.chown("file", none, 50)
+    })
+
+    exit_code = process.wait_for_exit(1m)
+    expect details_of("file") is some(file) and file.mode == 0o600 and file.group == 50
+    expect exit_code == 3 and read_file("file") == yesterday
+    expect process.stderr()
+      == "blockfetch: the file's permissions, group or owner changed during the update\n"
+        + kept_line(24)
+    expect update_with("") == CommandResult { stdout: report(30, 0, kept: 12) }
+    expect details_of("file") is some(updated) and updated.mode == 0o600 and updated.group == 50
+  })
+}
+
 // ## Failures
 
 test "whatever fails, the file is yesterday's or today's" {
