@@ -5,7 +5,7 @@ import io
 import sha256
 import sim
 import time
-import unix
+import unix { FileControl, FileInfo }
 import server/scenarios {
   CommandResult, Peers, check_all_or_nothing, peer_address, read_file, read_file_bytes, run_command,
   set_peer, write_file, check_concurrent, start_command, wait, main_host, set_disk_fault,
@@ -1901,6 +1901,82 @@ test "a file that's made private during a download stays private" {
         + kept_line(24)
     expect update_with("") == CommandResult { stdout: report(30, 0, kept: 12) }
     expect details_of("file") is some(updated) and updated.mode == 0o600 and updated.group == 50
+  })
+}
+
+const acl_name = "system.posix_acl_access"
+
+// An access list for mode 644 that also names a user, with these rights.
+fn acl(user: u32, rights: u16) -> List<u8> {
+  nobody = u32.max_value()
+  entries: List<(u16, u16, u32)> = [
+    (1, 6, nobody),
+    (2, rights, user),
+    (4, 4, nobody),
+    (16, 4, nobody),
+    (32, 4, nobody),
+  ]
+  var bytes = List<u8>()
+  bytes.put_le32(2)
+  for (tag, allowed, id) in entries {
+    bytes.put_le16(tag)
+    bytes.put_le16(allowed)
+    bytes.put_le32(id)
+  }
+
+  bytes
+}
+
+type Restriction = mode | group | owner | acl
+
+fn Restriction.make(self, path: Path) {
+  on_disk(() => match self {
+    :mode => file_details.chmod(path, 0o600)
+    :group => file_details.chown(path, none, 50)
+    :owner => file_details.chown(path, 1000, none)
+    :acl => expect FileControl.set_attribute(io.open_to_write(path).handle, acl_name, acl(1000, 0))
+      is :done
+  })
+}
+
+fn access_to(path: Path) -> (Int, Int, Int, List<u8>) {
+  on_disk(() => {
+    file = io.open(path)
+    details = file_details.metadata_of(file)
+    list = if FileInfo.get_attribute(file.handle, acl_name) is :ok(bytes) { bytes } else { [] }
+    (details.mode, details.user, details.group, list)
+  })
+}
+
+test "an update never gives back access, whenever and however it was taken away" {
+  set_time_limit(120s)
+  restriction = each(Restriction.all)
+  with_tool(() => {
+    for name in ["file", "example"] { write_file(name, "AAAA") }
+    restriction.make("example")
+    publish("AAAABBBB")
+    run = run_with_change(update_command(""), 120, () => restriction.make("file")) else return
+
+    if run.outcome.exit_code != 0 {
+      expect run.outcome.exit_code == 3 and run.outcome.stderr.contains("permissions")
+      expect read_file("file") == "AAAA" and access_to("file") == access_to("example")
+    } else if not run.had_written("AAAABBBB") {
+      expect read_file("file") == "AAAABBBB" and access_to("file") == access_to("example")
+    }
+  })
+}
+
+test "a file that's made private can't be read in its unfinished copy" {
+  with_office(() => {
+    _ = start_held_update("file", waits_for_list: false)
+    Restriction.mode.make("file")
+    copies = all_files().filter_map((name, found) => if name.starts_with(".") {
+      found.cut(' ').0.to_int()
+    } else {
+      none
+    })
+
+    expect copies == [0o600]
   })
 }
 
