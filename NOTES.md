@@ -18,6 +18,7 @@
     asked.
 14. An hour's announced maintenance doesn't fail an update that has `--wait-if-busy`.
 15. `index` never succeeds with the list of a file that was replaced while it read.
+16. An update never gives back access that I took away.
 
 ## Other rules that a user would notice
 - The list's format is our own, and README.md gives it.
@@ -96,4 +97,5 @@
 - An update that's locked out, or gets no list, leaves what's kept as it is. But `--no-resume` discards it
   before asking for the list.
 - If the report can't be printed, the exit code is 101, though the file has been updated.
-- Ctrl-C, SIGTERM and SIGHUP remove the unfinished copy. After a kill, the next update removes it.
+- Ctrl-C, SIGTERM and SIGHUP remove the unfinished copy. After a kill, the next update removes it. Until
+  it's whole, only its owner may read the copy of an existing file, so that update has to be theirs or root's.

@@ -2,19 +2,24 @@
 // library's saves can't do this job: they either find the folder by its path, which may have been
 // moved, or allow no last look between their sync and their rename.
 import file_changes { Writer }
+import file_details
 import io
 import system { Disk }
 import tasks
-import ./old_file { OldFile }
+import ./old_file { Access, OldFile }
 import ./own_files { OwnFiles }
+
+// The old file's permissions, group or owner changed after the copy had taken them.
+pub type AccessChanged {}
 
 // Replaces `old_copy` with what `fill` writes, or else leaves it as it is.
 pub fn save<E>(own: OwnFiles, old_copy: OldFile, fill: fn(edit Writer) fails E | io.Error)
-    fails E | own_files.Replaced | io.Error {
+    fails E | own_files.Replaced | AccessChanged | io.Error {
   claim never uses files except [
     files.read,
     fill,
     Disk.draft,
+    file_details.set_metadata,
     file_changes.write_from,
     io.File.sync,
     Disk.publish,
@@ -27,15 +32,27 @@ pub fn save<E>(own: OwnFiles, old_copy: OldFile, fill: fn(edit Writer) fails E |
     place == own.folder.handle and named == system.raw_name_bytes(own.target)
   }
 
-  // The copy takes the name only if it's whole and synced, and the name was then still the file's.
+  claim before file_details.set_metadata<io.File>(file, below) {
+    below == "" and any Disk.draft returned :ok(handle) { handle == file.handle }
+  } except [fill]
+
+  // The copy takes the name only if it's whole and synced, and the name was then still the file's,
+  // with the access that it had before the copy was made.
+  claim before Disk.draft(_) { OldFile.access(old_copy) returned _ }
   claim before Disk.publish(_) {
     file_changes.write_from returned _
       and io.File.sync returned _
-      and after io.File.sync returned _ { OwnFiles.fail_if_replaced(own, old_copy) returned _ }
+      and after io.File.sync returned _ {
+        OwnFiles.fail_if_replaced(own, old_copy) returned _ and OldFile.access(old_copy) returned _
+      }
+      and every OldFile.access returned first {
+        every OldFile.access returned later { first == later }
+      }
   }
 
   claim if succeeds { Disk.publish returned :done and io.Folder.sync called }
 
+  access = old_copy.access()
   folder = own.folder
   name = system.raw_name_bytes(own.target)
   draft = match Disk.draft(folder.handle, name, :writable, none) {
@@ -44,9 +61,18 @@ pub fn save<E>(own: OwnFiles, old_copy: OldFile, fill: fn(edit Writer) fails E |
   }
 
   {
+    // The old file may be made private at any time, so its copy stays private until it's whole. A
+    // disk that has no modes can refuse this.
+    mode = file_details.metadata_of(draft).mode
+    if access is not none {
+      file_details.set_metadata(draft, mode: 0o600) catch _ {}
+    }
+
     file_changes.write_from(draft, 0, fill)
+    fail_if_changed(own, old_copy, access)
+    if file_details.metadata_of(draft).mode != mode { file_details.set_metadata(draft, mode: mode) }
     draft.sync()  // This can be slow, so it comes before the last look.
-    own.fail_if_replaced(old_copy)
+    fail_if_changed(own, old_copy, access)
     publish(draft)
   } catch e {
     _ = Disk.unlink(draft.handle)
@@ -55,6 +81,12 @@ pub fn save<E>(own: OwnFiles, old_copy: OldFile, fill: fn(edit Writer) fails E |
 
   // Some disks can't sync a folder, and nor can a user who may not read it.
   tasks.uncanceled(forever, () => folder.sync()) catch io.Error { reason: :unsupported, .. } {}
+}
+
+fn fail_if_changed(own: OwnFiles, old_copy: OldFile, access: Access?)
+    fails own_files.Replaced | AccessChanged | io.Error {
+  own.fail_if_replaced(old_copy)
+  if old_copy.access() != access { fail AccessChanged {} }
 }
 
 fn publish(draft: io.File) fails io.Error {

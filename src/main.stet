@@ -9,6 +9,7 @@ import tasks
 import web { Http }
 import ./block_list { BlockSize }
 import ./download
+import ./draft
 import ./index
 import ./lock
 import ./new_file
@@ -134,6 +135,10 @@ fn run_update(job: update.Job) -> u8 {
         // A downloaded block has been checked already, so this one was reused.
         new_file.Mismatch(:wrong_block(_)) =>
           io.report(file_failed, "blockfetch: the old file changed during the update")
+        draft.AccessChanged(_) => io.report(
+          file_failed,
+          "blockfetch: the file's permissions, group or owner changed during the update",
+        )
         own_files.Replaced(_) =>
           io.report(file_failed, "blockfetch: the file was moved or replaced during the update")
         io.Error(reason) => io.report(file_failed, "blockfetch: {reason}")

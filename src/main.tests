@@ -5,7 +5,7 @@ import io
 import sha256
 import sim
 import time
-import unix { FileControl, FileInfo }
+import unix
 import server/scenarios {
   CommandResult, Peers, check_all_or_nothing, peer_address, read_file, read_file_bytes, run_command,
   set_peer, write_file, check_concurrent, start_command, wait, main_host, set_disk_fault,
@@ -1904,48 +1904,19 @@ test "a file that's made private during a download stays private" {
   })
 }
 
-const acl_name = "system.posix_acl_access"
-
-// An access list for mode 644 that also names a user, with these rights.
-fn acl(user: u32, rights: u16) -> List<u8> {
-  nobody = u32.max_value()
-  entries: List<(u16, u16, u32)> = [
-    (1, 6, nobody),
-    (2, rights, user),
-    (4, 4, nobody),
-    (16, 4, nobody),
-    (32, 4, nobody),
-  ]
-  var bytes = List<u8>()
-  bytes.put_le32(2)
-  for (tag, allowed, id) in entries {
-    bytes.put_le16(tag)
-    bytes.put_le16(allowed)
-    bytes.put_le32(id)
-  }
-
-  bytes
-}
-
-type Restriction = mode | group | owner | acl
+// The simulated disk has no access lists, so test/access.py tries those.
+type Restriction = mode | group | owner
 
 fn Restriction.make(self, path: Path) {
   on_disk(() => match self {
     :mode => file_details.chmod(path, 0o600)
     :group => file_details.chown(path, none, 50)
     :owner => file_details.chown(path, 1000, none)
-    :acl => expect FileControl.set_attribute(io.open_to_write(path).handle, acl_name, acl(1000, 0))
-      is :done
   })
 }
 
-fn access_to(path: Path) -> (Int, Int, Int, List<u8>) {
-  on_disk(() => {
-    file = io.open(path)
-    details = file_details.metadata_of(file)
-    list = if FileInfo.get_attribute(file.handle, acl_name) is :ok(bytes) { bytes } else { [] }
-    (details.mode, details.user, details.group, list)
-  })
+fn access_to(path: Path) -> (Int, Int, Int)? {
+  details_of(path).map(details => (details.mode, details.user, details.group))
 }
 
 test "an update never gives back access, whenever and however it was taken away" {

@@ -57,7 +57,7 @@ pub fn save<E>(
   list: BlockList,
   plan: Plan,
   supply: fn(Piece, Size) -> Block fails E | io.Error,
-) -> Totals fails E | Mismatch | own_files.Replaced | io.Error {
+) -> Totals fails E | Mismatch | own_files.Replaced | draft.AccessChanged | io.Error {
   claim never uses files except [files.read, draft.save, assemble, Kept.add]
   claim draft.save.calls.size <= 1
   claim before draft.save(place, replaced, _) { place == own and replaced == old_copy }

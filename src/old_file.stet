@@ -1,6 +1,8 @@
 // A file that the office already has: its old edition, or what earlier updates kept. It's only ever
 // read from here.
+import file_details
 import io
+import unix { FileInfo }
 
 // If there's no file yet, `file` is none and it reads as an empty one.
 pub type OldFile { pub readonly name: Text, file: io.File?, pub readonly length: Size }
@@ -40,6 +42,22 @@ pub fn open(folder: io.Folder, name: Str) -> OldFile fails io.Error {
 }
 
 pub fn OldFile.stat(self) -> io.Stat? fails io.Error { @file?.stat() }
+
+// Who may use a file. `acl` is empty if it has no access list.
+pub data Access { mode: Int, user: Int, group: Int, acl: List<u8> }
+
+// It's none if there's no file.
+pub fn OldFile.access(self) -> Access? fails io.Error {
+  file = try @file
+  details = file_details.metadata_of(file)
+  acl = match FileInfo.get_attribute(file.handle, "system.posix_acl_access") {
+    :ok(bytes) => bytes
+    :failed(:missing | :unsupported) => []
+    :failed(reason) => fail file.error(reason)
+  }
+
+  Access { mode: details.mode, user: details.user, group: details.group, acl }
+}
 
 // Fills `into` with the bytes at this offset.
 pub fn OldFile.read(self, at: Int, edit into: [u8]) fails io.Error {

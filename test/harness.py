@@ -116,6 +116,14 @@ def start_update(manner, *options, publisher=URL):
     return subprocess.Popen(command, stdout=subprocess.PIPE, stderr=subprocess.PIPE, text=True)
 
 
+def start_paused_update():
+    paused.clear()
+    resume.clear()
+    process = start_update("pauses")
+    assert paused.wait(60)
+    return process
+
+
 def update(manner, *options, publisher=URL, kept=0):
     """Checks that the update succeeds, and returns the number of bytes that it downloaded."""
     process = start_update(manner, *options, publisher=publisher)

@@ -5,18 +5,9 @@ import random
 import signal
 import subprocess
 
-from harness import KEPT, MB, PROGRAM, URL, connections, has_no_leftovers, paused, publish, read, resume, serve, start_update, update, wait_until_kept, write
+from harness import KEPT, MB, PROGRAM, URL, connections, has_no_leftovers, publish, read, resume, serve, start_paused_update, start_update, update, wait_until_kept, write
 
 MIRROR, LISTS = serve(1), serve(2)
-
-
-def start_paused_update():
-    paused.clear()
-    resume.clear()
-    process = start_update("pauses")
-    assert paused.wait(60)
-    return process
-
 
 rng = random.Random(1)
 old = rng.randbytes(MB)
