@@ -72,6 +72,12 @@ pub Servers is Peers {
         is_first = request.peer == "publisher" and name == "file"
         send_length(file, if is_first { @length_manner } else { :direct }, @mirror_address)
       }
+      // A mirror or an archive may be a folder on any server.
+      ["GET", folder, "file.blocks"] if @files.get(folder) is some(file) => FakeResponse {
+        body: list_of(file, 4).encode(),
+      }
+      ["GET", folder, "file"] if @files.get(folder) is some(file) =>
+        send_range(file, request.header("range")?.strip_prefix("bytes=") else "", :honest)
       ["GET", "moved"] => redirect(request.query.get("to") else "")
       else => FakeResponse { status: 404 }
     }

@@ -501,6 +501,21 @@ test "a redirect to a stale mirror's list doesn't take the office back to yester
   })
 }
 
+test "a mirror on the publisher's own server can't supply the list" {
+  with_office(() => {
+    write_file("file", today)
+    Peers.files["mirror"] = copy today.replace("1111", "0000").bytes
+    Peers.refusals["publisher list"] = [redirect("/mirror/file.blocks")]
+    outcome = update_with("--mirror {peer_address("publisher")}/mirror/file")
+    expect read_file("file") == today
+    expect outcome == CommandResult {
+      exit_code: 1,
+      stderr: "blockfetch: can't get the block list from {peer_address("publisher")}/...: "
+        + "it was redirected to a mirror\n",
+    }
+  })
+}
+
 test "the list may be redirected between the publisher's own servers" {
   with_office(() => {
     list = "{peer_address("lists")}/moved?to={peer_address("publisher")}/file.blocks"
