@@ -516,6 +516,83 @@ test "a mirror on the publisher's own server can't supply the list" {
   })
 }
 
+// Where a redirect can take the list's request. The command line names the first two as mirrors.
+table ListPlace | peer: Str   | folder: Str {
+  guest         | "publisher" | "/guest"
+  remote        | "remote"    | ""
+  archive       | "publisher" | "/archive"
+  publisher     | "publisher" | ""
+}
+
+fn ListPlace.file_url(self) -> Text { "{peer_address(@peer)}{@folder}/file" }
+
+type UrlSpelling = plain | with_query | with_fragment | upper_case | escaped | no_scheme
+
+fn UrlSpelling.of(self, url: Str) -> Text {
+  match self {
+    :plain => url
+    :with_query => "{url}?edition=1"
+    :with_fragment => "{url}#top"
+    :upper_case => url.replace("http:", "HTTP:")
+    :escaped => url.replace("file", "%66ile")
+    :no_scheme => url.trim_prefix("http:")
+  }
+}
+
+test "the list is refused just if its redirects end at a mirror's, however that's spelled" (
+  mirror_has_query: Bool,
+  publisher_is_mirror_too: Bool,
+  has_list_option: Bool,
+  has_two_hops: Bool,
+) {
+  (end, spelling) = (each(ListPlace.all), each(UrlSpelling.all))
+  with_office(() => {
+    for name in ["guest", "remote", "archive"] { Peers.files[name] = copy today.bytes }
+    var options = ""
+    for place in [ListPlace.guest, :remote, :publisher] {
+      if place is :publisher and not publisher_is_mirror_too { continue }
+      options.add(" --mirror {place.file_url()}{if mirror_has_query { "?key=1" } else { "" }}")
+    }
+
+    var to = spelling.of("{end.file_url()}.blocks")
+    if has_two_hops { to = "/moved?to={to.percent_encode()}" }
+    if has_list_option {
+      options.add(" --list {peer_address("publisher")}/moved?to={to.percent_encode()}")
+    } else {
+      Peers.refusals["publisher list"] = [redirect(to)]
+    }
+
+    outcome = update_with(options)
+    if end is :guest | :remote {
+      expect_refusal(outcome, 1, "redirected to a mirror")
+    } else {
+      expect outcome == CommandResult { stdout: report(6, 24) }
+    }
+  })
+}
+
+test "the list that --list names isn't a mirror's, even after a redirect" {
+  with_office(() => {
+    mirrors = mirror("mirror", today)
+    if each(false, true) {
+      Peers.refusals["mirror list"] = [redirect("/file.blocks?again")]
+    }
+
+    expect update_with("{mirrors} --list {peer_address("mirror")}/file.blocks")
+      == CommandResult { stdout: report(6, 24) }
+  })
+}
+
+test "a mirror that the list is redirected to isn't waited for, or asked again" {
+  with_office(() => {
+    lists = peer_address("lists")
+    Peers.refusals["lists list"] = [each(refusal(503, "600"), FakeResponse { status: 404 })]
+    command = waiting_command("--list {lists}/moved?to=/file.blocks --mirror {lists}/file")
+    expect_refusal(run_for(0s, command), 1, "redirected to a mirror")
+    expect visit_names() == ["lists list"]
+  })
+}
+
 test "the list may be redirected between the publisher's own servers" {
   with_office(() => {
     list = "{peer_address("lists")}/moved?to={peer_address("publisher")}/file.blocks"
