@@ -26,7 +26,8 @@
   its place. ETags and dates aren't used. So a stale mirror may supply a block that's the same in both
   editions, unless it says that its file has another length.
 - The list never comes from a mirror, unless `--list` names one. If the publisher's list can't be
-  fetched, or is redirected to a mirror, the update fails.
+  fetched, or is redirected to a mirror, the update fails. After such a redirect the list gets no more
+  tries, and a busy answer from that mirror isn't waited for.
 - A server that ignores ranges is a bad server. It's used only for a range at the file's start.
 - `index` writes to a device, and to standard output or standard error by its name in /dev, whatever
   that leads to. It doesn't write to a named pipe, or over a file that it may not read.

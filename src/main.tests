@@ -497,7 +497,7 @@ test "a redirect to a stale mirror's list doesn't take the office back to yester
     list = "{peer_address("publisher")}/moved?to={peer_address("stale")}/file.blocks"
     outcome = update_with("--list {list} {mirror("stale", yesterday)}")
     expect read_file("file") == today
-    expect outcome.exit_code == 1 and outcome.stderr.contains("redirects")
+    expect outcome.exit_code == 1 and outcome.stderr.contains("redirected to a mirror")
   })
 }
 

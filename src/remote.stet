@@ -5,6 +5,7 @@ import backoff
 import net
 import system
 import tasks
+import url as urls
 import web
 import ./block_list { BlockList }
 import ./busy
@@ -25,6 +26,7 @@ const max_redirects = 5
 pub data Fault { reason: Text }
 
 pub const too_busy = Fault { reason: "it's busy for too long" }
+const from_mirror = Fault { reason: "it was redirected to a mirror" }
 
 // How long a try may take over this many bytes. A server that drips them is never silent, and could
 // otherwise hold up an update for weeks.
@@ -45,12 +47,48 @@ pub inline fn in_time<R, E>(left: Duration, work: fn() -> R fails E | Fault) -> 
 }
 
 // A redirect can lead only to one of these origins. `given_up` has the addresses that asked for too
-// long a wait.
-pub type Client { origins: List<Url>, pub readonly waits_if_busy: Bool, given_up: List<Text> = [] }
+// long a wait. `barred` has the mirrors at whose lists a request mustn't end.
+pub type Client {
+  origins: List<Url>,
+  pub readonly waits_if_busy: Bool,
+  given_up: List<Text> = [],
+  barred: List<Url> = [],
+}
   claim @waits_if_busy or @given_up.is_empty()
 
 pub fn Client.new(addresses: [Url], waits_if_busy: Bool) -> Client {
   Client { origins: addresses.map(address => address.origin()), waits_if_busy }
+}
+
+// Nothing checks the list, so it can't come from a mirror, which may have an older one.
+pub fn Client.for_list(list: Url, publisher: Url, mirrors: [Url], waits_if_busy: Bool) -> Client {
+  own_lists = [Text(list[..]), list_beside(publisher)]
+  barred = mirrors.filter(mirror => not own_lists.any(own => is_list_of(mirror, own)))
+  Client { ..Client.new([list, publisher], waits_if_busy), barred }
+}
+
+fn list_beside(file: Url) -> Text { file[..].cut('#').0.cut('?').0 + ".blocks" }
+
+// Whether `url` is the file's address with .blocks added, ignoring any query.
+fn is_list_of(file: Url, url: Str) -> Bool {
+  decoded_path_at(file.origin(), url) is some(path)
+    and decoded_path_at(file.origin(), list_beside(file)) == path
+}
+
+expect is_list_of("http://Example.com:80/~a/file?b", "http://example.com/%7Ea/file.blocks?c")
+expect not is_list_of("http://example.com/file", "http://example.com/a/file.blocks")
+expect not is_list_of("http://example.com/file", "http://example.com:81/file.blocks")
+
+fn decoded_path_at(origin: Url, url: Str) -> List<u8>? {
+  path_and_query = try path_at(origin, url)
+  path = path_and_query.cut('?').0.bytes
+  path.percent_decode() else copy path
+}
+
+// Where a response's redirects end, even if the last one wasn't followed.
+fn end_of_redirects(response: web.Response) -> Text {
+  if response.not_redirected is none { return response.url }
+  urls.resolve(response.url, response.header("location") else "") else response.url
 }
 
 // Gives up an address and the one that answered for it, and stops redirects from leading back
@@ -81,22 +119,29 @@ fn path_at(origin: Url, url: Str) -> Text? {
   destination.path_and_query
 }
 
-fn Client.send(self, address: Url, request: web.Request) -> web.SendResult fails busy.Answer {
+fn Client.send(self, address: Url, request: web.Request) -> web.SendResult
+    fails Fault | busy.Answer {
   redirecting = web.Request { ..request, max_redirects }
   retry = web.Retry { max_attempts: 3, first_delay: 1s, statuses: [429, 500, 502, 503, 504] }
-  var busy_answer: busy.Answer? = none
+  var busy_answer: busy.Answer? = none, refusal: Fault? = none
   outcome = web.with_retries(redirecting, retry, () => {
-    @send_once(address, redirecting) catch answer {
-      busy_answer = answer
+    @send_once(address, redirecting) catch e {
+      match e {
+        busy.Answer(answer) => busy_answer = answer
+        Fault(fault) => refusal = fault
+      }
+
       :canceled(none)  // An attempt can't fail, but this result ends the retries.
     }
   })
 
   if busy_answer is some(answer) { fail answer }
+  if refusal is some(fault) { fail fault }
   outcome
 }
 
-fn Client.send_once(self, address: Url, request: web.Request) -> web.SendResult fails busy.Answer {
+fn Client.send_once(self, address: Url, request: web.Request) -> web.SendResult
+    fails Fault | busy.Answer {
   // A mirror may share its server with an address that was given up. Then it can't redirect.
   may_redirect = @origins.has(address.origin())
   allowed: List<Url> = if may_redirect { @origins } else { [address.origin()] }
@@ -107,6 +152,11 @@ fn Client.send_once(self, address: Url, request: web.Request) -> web.SendResult 
   }
 
   outcome = web.send_listed(allowed, web.full_url(address), sent) catch e { :invalid("{e}") }
+  if outcome is :response(response)
+      and @barred.any(mirror => is_list_of(mirror, end_of_redirects(response))) {
+    fail from_mirror
+  }
+
   if @waits_if_busy and outcome is :response(response) {
     if busy.answer_in(response, Clock.now()) is some(answer) { fail answer }
 
@@ -141,7 +191,7 @@ pub fn Client.fetch_list(self, address: Url) -> BlockList fails Fault {
     return busy.wait_out(() => @try_list(address)) catch e {
       match e {
         busy.Answer(_) => fail too_busy
-        Fault(fault) => if retries.wait() { continue } else { fail fault }
+        Fault(fault) => if fault != from_mirror and retries.wait() { continue } else { fail fault }
       }
     }
   }

@@ -167,8 +167,7 @@ pub fn run(job: Job, edit kept_bytes: Size) -> Totals {
   if not job.resumes { kept.discard() }
   old_copy = old_file.open(own.folder, own.target)
 
-  // Nothing checks the list, so it can't come from a mirror, which may have an older one.
-  publisher = remote.Client.new([job.list, job.servers[0]], job.waits_if_busy)
+  publisher = remote.Client.for_list(job.list, job.servers[0], job.servers[1..], job.waits_if_busy)
   list = publisher.fetch_list(job.list) catch fault { fail NoList { fault } }
   own.fail_if_replaced(old_copy)
   kept.find_blocks(list)
