@@ -619,6 +619,17 @@ test "a response that ends early is resumed at the block that it cut" {
   })
 }
 
+test "a mirror that's down is tried once while the publisher's responses each bring a block" {
+  with_office(() => {
+    Peers.manners["publisher"] = :ends_early
+    options = mirror("mirror", today)
+    set_peer("mirror", :down)
+    outcome = update_with(options)
+    expect outcome.stdout == report(6, 24) and read_file("file") == today
+    expect outcome.stderr.count(peer_address("mirror")) == 1
+  })
+}
+
 test "each server gets three tries at a block" {
   with_office(() => {
     Peers.files["publisher"] = copy yesterday.bytes
