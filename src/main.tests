@@ -630,6 +630,19 @@ test "a mirror that's down is tried once while the publisher's responses each br
   })
 }
 
+test "a mirror that was passed over gets all of its tries before a block is given up" {
+  with_office(() => {
+    Peers.manners["publisher"] = :ends_early
+    Peers.files["publisher"] = copy today.replace("bbbb", "????").bytes
+    Peers.refusals["mirror 4-23"] = [FakeResponse { status: 404 }]
+    Peers.refusals["mirror 12-23"] = List.filled(2, FakeResponse { status: 404 })
+    expect update_with(mirror("mirror", today)).stdout == report(6, 24)
+    expect visit_names().join(",")
+      == "publisher list,publisher 0-23,mirror 4-23,publisher 4-23,publisher 8-23,"
+        + "publisher 12-23,mirror 12-23,publisher 12-23,mirror 12-23,mirror 12-23"
+  })
+}
+
 test "each server gets three tries at a block" {
   with_office(() => {
     Peers.files["publisher"] = copy yesterday.bytes
@@ -1235,6 +1248,30 @@ test "one good server is enough, wherever it is and whatever its cache holds" (
     and file.size != new_bytes.size
   with_tool(() => {
     expect check_update(old_bytes, new_bytes, block_size, join_gap, servers) != is_stale
+  })
+}
+
+test "a server that never brings a block is tried at most once, if another always brings one" (
+  changes: Changes,
+  block_size: SmallBlockSize,
+  others: DrawnMirrors,
+  position: u8,
+) {
+  (old_bytes, new_bytes) = two_editions(changes)
+  var servers: List<DrawnServer> = copy others
+  servers.insert(Int(position) % (others.size + 1), DrawnServer {
+    holds: :intact,
+    manner: :ends_early,
+  })
+
+  with_tool(() => {
+    _ = check_update(old_bytes, new_bytes, block_size, 0, servers)
+    for at, server in servers {
+      if server.manner is :no_content_range or server.holds is :gone and server.cached is :gone {
+        name = if at == 0 { "publisher" } else { "mirror{at}" }
+        expect Peers.requests.count(request => request.starts_with("{name} ")) <= 1
+      }
+    }
   })
 }
 

@@ -99,14 +99,22 @@ pub fn download(
   block_size: Int,
   busy_turns: [u16?],
 ) -> Outcome {
-  var outcome = Outcome {}, turns = busy_turns.reversed(), given_up = Set<Text>(), moves = 0
-  for range in ranges {
-    var start = range.start, tries = 0
-    while start < range.end {
-      if tries == 3 * servers.size { return Outcome { ..outcome, stuck_at: start } }
+  var outcome = Outcome {}, turns = busy_turns.reversed(), given_up = Set<Text>()
 
-      // Each fault moves on to the next server.
-      server = servers[moves % servers.size]
+  // The first is asked next, and each fault sends it to the back.
+  var queue = copy servers, fruitless = Set<Text>()
+  for range in ranges {
+    var start = range.start, tried = List<Text>()
+    while start < range.end {
+      if tried.size == 3 * servers.size { return Outcome { ..outcome, stuck_at: start } }
+
+      server = copy queue[0]
+      is_spent = tried.count(name => name == server.name) == 3
+      if is_spent or fruitless.has(server.name) and fruitless.size < servers.size {
+        queue.push(queue.remove(0))
+        continue
+      }
+
       var waited = 0
       while not given_up.has(server.name) and turns.pop() is some(some(asked)) {
         seconds = max(Int(asked), 1)
@@ -122,19 +130,32 @@ pub fn download(
       }
 
       if given_up.has(server.name) {
-        tries += 1
-        moves += 1
+        tried.push(server.name)
+        fruitless.add(server.name)
+        queue.push(queue.remove(0))
         continue
       }
 
       outcome.requests.push("{server.name} {start}-{range.end - 1}")
-      reached =
-        server.good_up_to(Span { ..range, start }, tries < servers.size, new_bytes, block_size)
-      tries = if reached > start { 1 } else { tries + 1 }
+      reached = server.good_up_to(
+        Span { ..range, start },
+        not tried.has(server.name),
+        new_bytes,
+        block_size,
+      )
+      if reached > start {
+        tried.clear()
+        _ = fruitless.swap_remove(server.name)
+      } else {
+        fruitless.add(server.name)
+      }
+
+      // A response that stops at a block has been a try at it.
+      tried.push(server.name)
       start = reached
       if start < range.end {
         outcome.faults += 1
-        moves += 1
+        queue.push(queue.remove(0))
       }
     }
   }
