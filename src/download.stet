@@ -15,18 +15,20 @@ pub type Servers = List<Url> where it.size > 0
 pub data Unavailable { offset: Size }
 
 // `current` is the server that's asked first, which is the one that last gave a good block. `open`
-// is its response that the next block will come from, if one is under way.
+// is its response that the next block will come from, if one is under way. `is_fruitless` says
+// of each server whether its last try brought no good block.
 pub type Download {
   pub readonly client: remote.Client,
   list: read BlockList,
   servers: read Servers,
   current: Size = 0,
   open: remote.Range? = none,
+  is_fruitless: List<Bool>,
 }
-  claim @current < @servers.size
+  claim @current < @servers.size and @is_fruitless.size == @servers.size
 
 pub fn Download.new(take client: remote.Client, list: BlockList, servers: Servers) -> Download {
-  Download { client, list, servers }
+  Download { client, list, servers, is_fruitless: List.filled(servers.size, false) }
 }
 
 // Returns a block of the range that ends before block `end`. Ask for a range's blocks in order, and
@@ -66,27 +68,29 @@ pub fn Download.block(edit self, index: Size, end: Size) -> Block fails Unavaila
   claim if fails { has_read_only_wrong_bytes(@list, index) }
 
   offset = @list.offset_of(index)
-  spec first = @current
-  for tries in 0..remote.max_tries * @servers.size {
-    invariant if tries > 0 { @open is none }
-    invariant if tries <= @servers.size {
-      @current == first + tries or @current == first + tries - @servers.size
+  var tries: List<Int> = List.filled(@servers.size, 0)
+  loop {
+    invariant has_read_only_wrong_bytes(@list, index)
+    invariant tries.size == @servers.size and tries[@current] < remote.max_tries
+    invariant if @open is not none {
+      every count in tries { count == 0 }
     }
 
+    // A server's first try may have been the rest of a response that was under way.
     invariant every at, server in @servers {
-      if (if at > first { at - first } else { at - first + @servers.size }) < tries {
-        is_asked_or_too_busy(server)
-      }
-    }
-
-    server = @servers[@current]
-    if @open is none and @client.has_given_up(server) {
-      @turn_to_next_server()
-      continue
+      if tries[at] > 1 { is_asked_or_too_busy(server) }
     }
 
     // A server's first try may come from a cache, but that may be why it failed.
-    is_fresh = tries >= @servers.size
+    is_fresh = tries[@current] > 0
+    tries[@current] += 1
+    @is_fruitless[@current] = @open is none
+    server = @servers[@current]
+    if @open is none and @client.has_given_up(server) {
+      @current = next_server(@current, tries, @is_fruitless) else break
+      continue
+    }
+
     limit = remote.time_allowed(@list.size_of(index))
     return busy.wait_out(() => {
       remote.in_time(limit, () => @try_block(index, end, is_fresh))
@@ -101,7 +105,7 @@ pub fn Download.block(edit self, index: Size, end: Size) -> Block fails Unavaila
       }
 
       Log.line("blockfetch: {server}, at byte {offset}: {unquoted_line(fault.reason)}")
-      @turn_to_next_server()
+      @current = next_server(@current, tries, @is_fruitless) else break
       continue
     }
   }
@@ -109,7 +113,24 @@ pub fn Download.block(edit self, index: Size, end: Size) -> Block fails Unavaila
   fail Unavailable { offset }
 }
 
-fn Download.turn_to_next_server(edit self) { @current = (@current + 1) % @servers.size }
+// Returns the next in turn that has a try left at this block, which may be `current` again.
+fn next_server(current: Size, tries: [Int], is_fruitless: [Bool]) -> Size? {
+  require current < tries.size, is_fruitless.size == tries.size
+
+  // A block is given up only when every server has had its three tries.
+  claim (result is none) == every count in tries { count >= 3 }
+  claim if result is some(next) { next < tries.size and tries[next] < 3 }
+
+  // A server whose last try brought nothing is passed over while there's any other kind to ask.
+  claim if result is some(next) and is_fruitless[next] {
+    every at, count in tries { is_fruitless[at] or count >= 3 }
+  }
+
+  List
+    .filled_by(tries.size, at => Size(at))
+    .filter(at => tries[at] < remote.max_tries)
+    .min_by(at => (is_fruitless[at], (at - current - 1).floor_mod(tries.size)))
+}
 
 pub spec fn is_asked_or_too_busy(server: Url) -> Bool {
   remote.Client.open_range(address: server) called
@@ -138,6 +159,7 @@ fn Download.try_block(edit self, index: Size, end: Size, is_fresh: Bool) -> Bloc
     fail Fault { reason: "it sent a block that's damaged or from another edition" }
   }
 
+  @is_fruitless[@current] = false
   if index + 1 < end { @open = range } else { range.finish() }
   block
 }
