@@ -1590,6 +1590,18 @@ test "what's planted in the kept file's place gets one warning, and isn't writte
   })
 }
 
+test "the warning says what's in the kept file's place" {
+  (planted, cause) = each(
+    (Planted.link, "symbolic link"),
+    (Planted.folder, "folder"),
+    (Planted.hard_link, "hard link"),
+  )
+  with_office(() => {
+    plant(planted)
+    expect update_with("").stderr.contains(cause)
+  })
+}
+
 test "--no-resume removes a planted link, and not the file that it leads to" {
   with_office(() => {
     plant(each(Planted.link, :hard_link))
