@@ -1551,8 +1551,15 @@ test "only the file's owner can read what's kept" {
   })
 }
 
-// Something in the kept file's place that mustn't be written to.
-type Planted = link | dangling_link | hard_link | folder | pipe | strangers_file
+// Something in the kept file's place that mustn't be written to, and what a warning calls it.
+table Planted    | cause: Str {
+  link           | "it's a symbolic link, which isn't followed"
+  dangling_link  | "it's a symbolic link, which isn't followed"
+  hard_link      | "it has a second hard link"
+  folder         | "it's a folder"
+  pipe           | "it's a pipe, a socket or a device that can't be used here"
+  strangers_file | "access is denied"
+}
 
 fn plant(planted: Planted) {
   write_file("other", "unrelated")
@@ -1590,15 +1597,13 @@ test "what's planted in the kept file's place gets one warning, and isn't writte
   })
 }
 
-test "the warning says what's in the kept file's place" {
-  (planted, cause) = each(
-    (Planted.link, "symbolic link"),
-    (Planted.folder, "folder"),
-    (Planted.hard_link, "hard link"),
-  )
+test "the warning says what's in the kept file's place, whether the update succeeds or not" {
+  planted = each(Planted.all)
   with_office(() => {
     plant(planted)
-    expect update_with("").stderr.contains(cause)
+    if each(false, true) { publish_with_outage(edition) }
+    expect update_with("").stderr.lines().filter(line => line.contains("warning"))
+      == ["blockfetch: warning: going on without the kept file: \"{kept_file}\": {planted.cause}"]
   })
 }
 
