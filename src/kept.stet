@@ -2,9 +2,9 @@
 // bytes, in the order that they came. Trouble with it is a warning, and never fails an update.
 import file_details
 import io
-import system { Disk }
+import system { Disk, unquoted_line }
 import tasks
-import unix { Process }
+import unix { Metadata, Process }
 import ./block_list { Block, BlockList }
 import ./old_file { OldFile }
 import ./own_files { OwnFiles }
@@ -46,7 +46,7 @@ pub fn Kept.find_blocks(edit self, list: BlockList) fails io.Error {
 
   // The file is searched, unless there's none, it was discarded, or there was trouble.
   claim if succeeds and old @output is not :stopped {
-    search.find_blocks returned _ or size_of_file returned none or Kept.warn called
+    search.find_blocks returned _ or details_of returned none or Kept.warn called
   }
 
   // No block that the search finds is forgotten, even by a trim.
@@ -64,13 +64,13 @@ pub fn Kept.find_blocks(edit self, list: BlockList) fails io.Error {
   if @output is :stopped { return }
 
   {
-    size = size_of_file(@own) else return
+    size = details_of(@own)?.size else return
 
     // Even an update that's interrupted mustn't leave too much.
     if size > room_for(list) { as_cleanup(() => @search(list)) } else { @search(list) }
   } catch e {
     if tasks.is_canceled() { fail e }
-    @stop(e)
+    @stop("{e}")
   }
 }
 
@@ -95,7 +95,7 @@ pub fn Kept.read(edit self, list: BlockList, index: Size) -> Block {
   (some(earlier), some(at)) = (@earlier, @places[index]) else panic("the block wasn't found")
   var bytes = List.filled(list.size_of(index), u8(0))
   earlier.read(at, edit bytes) catch e {
-    @warn(e)
+    @warn("{e}")
     bytes.clear()
   }
 
@@ -113,7 +113,7 @@ pub fn Kept.add(edit self, list: BlockList, index: Size, block: Block) -> Bool {
   claim before io.File.write_at(_, at, bytes) { at + bytes.size <= 2 * list.length }
 
   @append(list, index, block.bytes) catch e {
-    @stop(e)
+    @stop("{e}")
     false
   }
 }
@@ -211,7 +211,13 @@ fn move_bytes(file: io.File, from: Size, to: Size, size: Size) fails io.Error {
 }
 
 fn Kept.open_output(edit self) fails io.Error {
-  file = if size_of_file(@own) is not none {
+  found = details_of(@own)
+  if found is some(details) and details.links > 1 {
+    name = @own.folder.name_of(@own.kept)
+    return @stop("\"{unquoted_line(name)}\": it has a second hard link")
+  }
+
+  file = if found is not none {
     @own.folder.open_to_write(@own.kept, create: false)
   } else {
     @own.folder.create_new(@own.kept, replacing: @own.target)
@@ -223,10 +229,14 @@ fn Kept.open_output(edit self) fails io.Error {
 }
 
 // Fails if something other than an ordinary file is there, even a link to one.
-fn size_of_file(own: OwnFiles) -> Int? fails io.Error {
-  stat = try own.folder.stat(own.kept)
-  if stat.kind is not :file { fail own.folder.error(own.kept, :not_file) }
-  stat.size
+fn details_of(own: OwnFiles) -> Metadata? fails io.Error {
+  details = try file_details.metadata_in(own.folder, own.kept)
+  fail own.folder.error(own.kept, match details.kind {
+    :file => return details
+    :link => :link
+    :folder => :is_folder
+    else => :not_file
+  })
 }
 
 // Fails if a write to the file could change another one, or could be read by a stranger.
@@ -235,7 +245,7 @@ fn make_private(file: io.File, own: OwnFiles) fails io.Error {
   is_only_name = opened.links == 1
     and file_details.metadata_in(own.folder, own.kept) is some(named)
     and named.is_same_file(opened)
-  if not is_only_name { fail file.error(:link) }
+  if not is_only_name { fail file.error(:changed) }
 
   target = file_details.metadata_in(own.folder, own.target)
   if opened.user != Process.user() and opened.user != target?.user { fail file.error(:denied) }
@@ -253,7 +263,7 @@ pub fn Kept.discard(edit self) {
   claim remove_file called and @own == old @own
 
   @output = :stopped
-  as_cleanup(() => remove_file(@own)) catch e { @warn(e) }
+  as_cleanup(() => remove_file(@own)) catch e { @warn("{e}") }
 }
 
 // Removes whatever has the kept file's name, unless it's a folder.
@@ -263,12 +273,12 @@ fn remove_file(own: OwnFiles) fails io.Error {
   own.folder.remove(own.kept)
 }
 
-fn Kept.stop(edit self, trouble: io.Error) {
+fn Kept.stop(edit self, trouble: LogLine) {
   @output = :stopped
   @warn(trouble)
 }
 
-fn Kept.warn(edit self, trouble: io.Error) {
+fn Kept.warn(edit self, trouble: LogLine) {
   if @has_warned or tasks.is_canceled() { return }
   @has_warned = true
   Log.line("blockfetch: warning: going on without the kept file: {trouble}")
