@@ -7,7 +7,7 @@ import tasks
 import unix { Metadata, Process }
 import ./block_list { Block, BlockList }
 import ./old_file { OldFile }
-import ./own_files { OwnFiles }
+import ./own_files { OwnFiles, Replaced }
 import ./search
 
 // Disk space that's left alone, for the new file's buffered bytes and the disk's own records.
@@ -16,9 +16,11 @@ const spare_space = 1 << 20
 // The file is made at the first block, so an update that downloads nothing leaves none.
 type Output = not_open | open(io.File) | stopped
 
-// `earlier` is the file as earlier updates left it, and `places` says where it has each block.
+// `old_copy` is the file that it's kept for. `earlier` is the file as earlier updates left it, and
+// `places` says where it has each block.
 pub type Kept {
   pub readonly own: read OwnFiles,
+  old_copy: read OldFile,
   earlier: OldFile? = none,
   pub readonly places: List<Size?> = [],
   output: Output = :not_open,
@@ -36,11 +38,11 @@ spec fn is_kept_file(file: io.File, own: OwnFiles) -> Bool {
   file.name == own.folder.name_of(own.kept)
 }
 
-pub fn Kept.new(own: OwnFiles) -> Kept { Kept { own } }
+pub fn Kept.new(own: OwnFiles, old_copy: OldFile) -> Kept { Kept { own, old_copy } }
 
 // Finds this edition's blocks in what's kept, and trims that if it's too much. It fails only if
-// it's interrupted.
-pub fn Kept.find_blocks(edit self, list: BlockList) fails io.Error {
+// it's interrupted, or the old file has been replaced.
+pub fn Kept.find_blocks(edit self, list: BlockList) fails Replaced | io.Error {
   claim never uses files except [files.read, Kept.make_room]
   claim @own == old @own and @places.size == list.blocks.size
 
@@ -68,7 +70,7 @@ pub fn Kept.find_blocks(edit self, list: BlockList) fails io.Error {
 
     // Even an update that's interrupted mustn't leave too much.
     if size > room_for(list) { as_cleanup(() => @search(list)) } else { @search(list) }
-  } catch e {
+  } catch io.Error(e) {
     if tasks.is_canceled() { fail e }
     @stop("{e}")
   }
@@ -79,7 +81,7 @@ spec fn has_all(places: [Size?], found: [Size?]) -> Bool {
     and every index in 0..found.size { (places[index] is none) == (found[index] is none) }
 }
 
-fn Kept.search(edit self, list: BlockList) fails io.Error {
+fn Kept.search(edit self, list: BlockList) fails Replaced | io.Error {
   earlier = old_file.open(@own.folder, @own.kept)
   @places = search.find_blocks(list, earlier)
   @earlier = earlier
@@ -103,22 +105,24 @@ pub fn Kept.read(edit self, list: BlockList, index: Size) -> Block {
 }
 
 // Returns whether the block was kept. It's written at once, so that a kill can't lose it.
-pub fn Kept.add(edit self, list: BlockList, index: Size, block: Block) -> Bool {
+pub fn Kept.add(edit self, list: BlockList, index: Size, block: Block) -> Bool fails Replaced {
   require index < list.blocks.size, @places.size == list.blocks.size, list.has_block(index, block)
   claim never uses files except [files.read, Kept.make_room, io.File.write_at]
   claim @own == old @own and @places.size == list.blocks.size
   claim before io.File.write_at(file, _, _) { is_kept_file(file, old @own) }
+  claim before io.File.write_at(_, _, _) { OwnFiles.fail_if_replaced returned _ }
 
   // The file never grows past twice the edition's length.
   claim before io.File.write_at(_, at, bytes) { at + bytes.size <= 2 * list.length }
 
-  @append(list, index, block.bytes) catch e {
+  @append(list, index, block.bytes) catch io.Error(e) {
     @stop("{e}")
     false
   }
 }
 
-fn Kept.append(edit self, list: BlockList, index: Size, bytes: [u8]) -> Bool fails io.Error {
+fn Kept.append(edit self, list: BlockList, index: Size, bytes: [u8]) -> Bool
+    fails Replaced | io.Error {
   @make_room(list, bytes.size)
   :open(file) = @output else return false
   limit = @disk_limit else @size + space_left(file, list.length - list.offset_of(index))
@@ -139,7 +143,7 @@ fn space_left(file: io.File, to_write: Int) -> Int {
 }
 
 // Opens the file, and trims it if it has no room for this many more bytes.
-fn Kept.make_room(edit self, list: BlockList, more: Size) fails io.Error {
+fn Kept.make_room(edit self, list: BlockList, more: Size) fails Replaced | io.Error {
   claim never uses files except [
     files.read,
     io.Folder.create_new,
@@ -159,6 +163,11 @@ fn Kept.make_room(edit self, list: BlockList, more: Size) fails io.Error {
   claim before io.File.write_at(file, _, _) { is_kept_file(file, old @own) }
   claim before io.File.resize(file, _) { is_kept_file(file, old @own) }
 
+  // Nothing is made or dropped there once the name is another file's.
+  claim before Kept.open_output(_) { OwnFiles.fail_if_replaced returned _ }
+  claim before trim(_, _, _) { OwnFiles.fail_if_replaced returned _ }
+
+  @own.fail_if_replaced(@old_copy)
   if @output is :not_open { @open_output() }
   :open(file) = @output else return
   if @size + more > room_for(list) { @size = trim(file, list, edit @places) }

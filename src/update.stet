@@ -163,9 +163,9 @@ pub fn run(job: Job, edit kept_bytes: Size) -> Totals {
 
   own = own_files.of(job.file)
   _lock = lock.acquire(job.file, own)
-  var kept = Kept.new(own)
-  if not job.resumes { kept.discard() }
   old_copy = old_file.open(own.folder, own.target)
+  var kept = Kept.new(own, old_copy)
+  if not job.resumes { kept.discard() }
 
   publisher = remote.Client.for_list(job.list, job.servers[0], job.servers[1..], job.waits_if_busy)
   list = publisher.fetch_list(job.list) catch fault { fail NoList { fault } }
@@ -225,7 +225,6 @@ pub fn run(job: Job, edit kept_bytes: Size) -> Totals {
     match piece.source {
       :server => {
         block = missing.block(index, piece.end)
-        own.fail_if_replaced(old_copy)
         if kept.add(list, index, block) { kept_bytes += block.bytes.size }
         block
       }
