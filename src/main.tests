@@ -2189,7 +2189,8 @@ test "a path that can't lead to a file is refused, and nothing is made" {
   with_office(() => {
     path = each("file/", "file/.", "file/file", "gone/", "gone/.", "gone/..")
     before = all_files()
-    expect run_command(update_of(path) + " {mirror("mirror", today)}").exit_code == 3
+    reason = if path.starts_with("file") { "it isn't a folder" } else { "no such file or folder" }
+    expect_refusal(run_command(update_of(path) + " {mirror("mirror", today)}"), 3, reason)
     expect all_files() == before
   })
 }

@@ -52,13 +52,16 @@ pub fn of(file: Path) -> OwnFiles fails io.Error {
 
   path = file_details.resolve_link(file)
   name = path.name() else fail io.error(file, :missing)
-  if path.display().ends_with("/") { fail io.error(file, :missing) }
   folder = io.Folder.open_to_edit(path.parent() else ".") catch e { fail io.error(file, e.reason) }
 
   // Otherwise the link may have been read in one folder, and another opened.
   if file_details.resolve_link(file).display() != path.display() { fail io.error(file, :changed) }
 
   target = system.decode_file_name(name.bytes)
+  if path.display().ends_with("/") {
+    fail io.error(file, if folder.exists(target) { :not_folder } else { :missing })
+  }
+
   OwnFiles { folder, lock: beside(target, lock_suffix), kept: beside(target, kept_suffix), target }
 }
 
