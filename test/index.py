@@ -34,6 +34,30 @@ assert shell("letters /dev/stdout --block-size 4").stdout == (
     b"d75caba84d6df4ea a56362a10c816abf206d72cb914e2d5ca454eb9c7e744f88b1a1422c379e9942\n"
 )
 
+os.makedirs("cur")
+os.makedirs("prev")
+write("prev/prices.csv", PRICES)
+write("cur/prices.csv", b"id,price\n1,10\n2,26\n")
+write("cur/prices.csv.blocks", shell("prev/prices.csv /dev/stdout --block-size 8").stdout)
+NEW_LIST = (
+    b"blockfetch 1\nlength 19\nblock-size 8\n"
+    b"sha256 10ca9333ce253331f5b0ab38610e4053941fcae7f096f6d46dd502ecd72bacaa\n"
+    b"15328a2d08060774 198d70605254c80a9e386d9f3df384dfb3ee8b36d06b3bcca7e72f799b472e2f\n"
+    b"97b78ba0e5d40a88 0258ba697bc53c88819e7900e5acbb5605f82eadc561f12c2a29c48c9780fd85\n"
+    b"15126b0e71b83ea2 20d2add851bf39edcc6b5e830930f962db7e19dffa2cab8610eed551eda6c302\n"
+)
+outcome = shell("cur/prices.csv cur/prices.csv.blocks --block-size 8")
+assert (outcome.returncode, outcome.stdout) == (0, b""), outcome
+outcome = shell("cur/gone.csv cur/prices.csv.blocks")
+assert (outcome.returncode, outcome.stdout) == (3, b"") and b"gone.csv" in outcome.stderr, outcome
+assert read("cur/prices.csv.blocks") == NEW_LIST
+DIGEST = b"26d44c94f2291f92c6892a8dd7c004c481f5619bf838c7ebdddb54ef7fd6b74d"
+assert shell("cur/prices.csv.blocks /dev/stdout").stdout == (
+    b"blockfetch 1\nlength 354\nblock-size 4096\nsha256 %s\n97cbdb04f9476d53 %s\n" % (DIGEST, DIGEST)
+)
+assert shell("prev/../cur/./prices.csv /dev/stdout --block-size 8").stdout == NEW_LIST
+assert shell("prev/prices.csv /dev/stdout").stdout == LIST
+
 # FILE may be named by a descriptor, and is still the file that was read.
 assert shell("/dev/stdin /dev/stdout < prices.csv").stdout == LIST
 
