@@ -4,7 +4,7 @@ stet 55 sha384:26ddffcae810c9e652173bd82c143449b901fbec22662ef3d37be99e9c436ea6b
 limits src/main.stet
   may read $1
   // An update's own files are beside $2, or beside the file that it links to, and a limit can't name
-  // either. So only these modules may change files, and their claims give the path of each change.
+  // either. So only these modules may change files, and their claims give the place of each change.
   may edit anything
   only src/draft, src/index, src/kept, src/lock, src/new_file, src/own_files may use files except files.read
   only src/own_files may use file_details.resolve_link, system.Path.parent
