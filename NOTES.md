@@ -36,8 +36,8 @@
   the old file, and isn't counted as kept.
 - The publisher is asked first. After a fault, the next server is asked for the rest of the range, and
   it stays in use until it fails too. Each fault is a line on standard error.
-- A response that brought a good block keeps a fruitless server passed over however it ends, even with a
-  damaged block or a silence.
+- When servers are passed over, a response counts as having brought a good block however it then ends, even
+  with a damaged block or a silence.
 - Each server gets three tries at a block, and the list gets three. Within a try, a request that gets
   no answer, a 429, 500, 502, 503 or 504 is sent up to three times. A server may be silent for 30 seconds.
 - With `--wait-if-busy`, a 429 or 503 with a readable `Retry-After` is a busy answer, except to the request

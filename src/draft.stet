@@ -33,15 +33,18 @@ pub fn save<E>(own: OwnFiles, old_copy: OldFile, fill: fn(edit Writer) fails E |
   }
 
   claim before file_details.set_metadata<io.File>(file, below) {
-    below == "" and any Disk.draft returned :ok(handle) { handle == file.handle }
+    is_draft(file) and below == ""
   } except [fill]
+
+  claim file_changes.write_from.calls.size <= 1
+  claim before file_changes.write_from(file, at, _) { is_draft(file) and at == 0 }
+  claim before io.File.sync(file) { is_draft(file) and file_changes.write_from returned _ }
 
   // The copy takes the name only if it's whole and synced, and the name was then still the file's,
   // with the access that it had before the copy was made.
   claim before Disk.draft(_) { OldFile.access(old_copy) returned _ }
   claim before Disk.publish(_) {
-    file_changes.write_from returned _
-      and io.File.sync returned _
+    io.File.sync returned _
       and after io.File.sync returned _ {
         OwnFiles.fail_if_replaced(own, old_copy) returned _ and OldFile.access(old_copy) returned _
       }
@@ -81,6 +84,10 @@ pub fn save<E>(own: OwnFiles, old_copy: OldFile, fill: fn(edit Writer) fails E |
 
   // Some disks can't sync a folder, and nor can a user who may not read it.
   tasks.uncanceled(forever, () => folder.sync()) catch io.Error { reason: :unsupported, .. } {}
+}
+
+spec fn is_draft(file: io.File) -> Bool {
+  any Disk.draft returned :ok(handle) { handle == file.handle }
 }
 
 fn fail_if_changed(own: OwnFiles, old_copy: OldFile, access: Access?)
