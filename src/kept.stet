@@ -47,6 +47,7 @@ pub fn Kept.find_blocks(edit self, list: BlockList) fails Replaced | io.Error {
   claim @own == old @own and @places.size == list.blocks.size
 
   // The file is searched, unless there's none, it was discarded, or there was trouble.
+  claim before old_file.open(folder, name) { is_kept_name(folder, name, old @own) }
   claim if succeeds and old @output is not :stopped {
     search.find_blocks returned _ or details_of returned none or Kept.warn called
   }

@@ -21,15 +21,19 @@ pub spec fn OldFile.holds(self, contents: [u8]) -> Bool {
 pub fn open(folder: io.Folder, name: Str) -> OldFile fails io.Error {
   claim if succeeds { result.name == name }
 
+  // It opens that name in that folder, and nothing else.
+  claim before io.Folder.open(place, asked) { place == folder and asked == name }
+  claim if succeeds and result.file is some(file) { file.name == folder.name_of(name) }
+
   // The length is the whole file's, so that the search leaves none of it out.
   claim if succeeds {
     if result.file is some(file) {
-      (any io.Folder.open(_, asked) returned opened { asked == name and opened.name == file.name })
+      (any io.Folder.open returned opened { opened.handle == file.handle })
         and any io.File.size(sized) returned size {
           sized.name == file.name and size == result.length
         }
     } else {
-      any io.Folder.open(_, asked) failed e { asked == name and e.reason is :missing }
+      any io.Folder.open failed e { e.reason is :missing }
     }
   }
 
