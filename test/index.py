@@ -5,24 +5,27 @@ import subprocess
 
 from harness import PROGRAM, read, write
 
-PRICES = b"id,price\n1,10\n2,25\n"
-DIGEST = b"75502002f6b23adf311ebf37991d13915257ff9d67e6423e5e230c4298aa4813"
-LIST = b"blockfetch 1\nlength 19\nblock-size 4096\nsha256 %s\nd587adef18a793b5 %s\n" % (DIGEST, DIGEST)
-write("prices.csv", PRICES)
-
 
 def shell(arguments):
     return subprocess.run(["sh", "-c", f'"$0" index {arguments}', PROGRAM], capture_output=True, timeout=60)
 
+
+def one_block_list(length, rolling, sha256, block_size=4096):
+    """The list of a file that fits in a block, which therefore has the file's own SHA-256."""
+    return f"blockfetch 1\nlength {length}\nblock-size {block_size}\nsha256 {sha256}\n{rolling} {sha256}\n".encode()
+
+
+PRICES = b"id,price\n1,10\n2,25\n"
+LIST = one_block_list(19, "d587adef18a793b5", "75502002f6b23adf311ebf37991d13915257ff9d67e6423e5e230c4298aa4813")
+write("prices.csv", PRICES)
 
 # Standard output may be a pipe.
 outcome = shell("prices.csv /dev/stdout")
 assert (outcome.returncode, outcome.stdout) == (0, LIST), outcome
 
 assert shell("prices.csv prices.blocks --block-size 8").returncode == 0
-DIGEST = b"6be7c92f27f6807dd82ea56919fe66d464f249ca5a72d72b87a2d98e79e66127"
-assert shell("prices.blocks /dev/stdout").stdout == (
-    b"blockfetch 1\nlength 354\nblock-size 4096\nsha256 %s\n2e0ec2fc15745aa8 %s\n" % (DIGEST, DIGEST)
+assert shell("prices.blocks /dev/stdout").stdout == one_block_list(
+    354, "2e0ec2fc15745aa8", "6be7c92f27f6807dd82ea56919fe66d464f249ca5a72d72b87a2d98e79e66127"
 )
 
 write("letters", b"AAAABBBBCC")
@@ -51,9 +54,8 @@ assert (outcome.returncode, outcome.stdout) == (0, b""), outcome
 outcome = shell("cur/gone.csv cur/prices.csv.blocks")
 assert (outcome.returncode, outcome.stdout) == (3, b"") and b"gone.csv" in outcome.stderr, outcome
 assert read("cur/prices.csv.blocks") == NEW_LIST
-DIGEST = b"26d44c94f2291f92c6892a8dd7c004c481f5619bf838c7ebdddb54ef7fd6b74d"
-assert shell("cur/prices.csv.blocks /dev/stdout").stdout == (
-    b"blockfetch 1\nlength 354\nblock-size 4096\nsha256 %s\n97cbdb04f9476d53 %s\n" % (DIGEST, DIGEST)
+assert shell("cur/prices.csv.blocks /dev/stdout").stdout == one_block_list(
+    354, "97cbdb04f9476d53", "26d44c94f2291f92c6892a8dd7c004c481f5619bf838c7ebdddb54ef7fd6b74d"
 )
 assert shell("prev/../cur/./prices.csv /dev/stdout --block-size 8").stdout == NEW_LIST
 assert shell("prev/prices.csv /dev/stdout").stdout == LIST
