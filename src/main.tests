@@ -74,6 +74,16 @@ test "index with its operands swapped leaves the data file" {
   })
 }
 
+test "index doesn't overwrite a list with that list's own" {
+  with_tool(() => {
+    list = list_of(prices, 4096).encode()
+    write_file("prices.blocks", list)
+    expect run_command("index prices.blocks ./prices.blocks")
+      == CommandResult { exit_code: 2, stderr: "blockfetch: the list would overwrite the file\n" }
+    expect read_file("prices.blocks") == list
+  })
+}
+
 // Indexes a file to a place that holds these bytes. Returns whether they were replaced.
 fn index_over(contents: [u8]) -> Bool {
   write_file("prices.csv", prices)
@@ -449,6 +459,22 @@ test "update refuses a wrong command line" {
     expect_refusal(update_with("--mirror nowhere"), 2, "--mirror has to be an http")
     expect_refusal(update_with("--join-gap -1"), 2, "--join-gap")
     expect_refusal(run_command("update {peer_address("publisher")}/file ."), 3, "folder")
+  })
+}
+
+test "update refuses a mirror with no scheme, a slash after FILE, and a folder in the lock's place" {
+  (operands, exit_code, reason) = each(
+    ("prices.csv --mirror mirror.example.com/prices.csv", 2, "--mirror"),
+    ("prices.csv/", 3, "folder"),
+    ("prices.csv", 3, "prices.csv.blockfetch-lock"),
+  )
+  with_tool(() => {
+    write_file("prices.csv", "id,price\n1,10\n2,25\n")
+    write_file("prices.csv.blockfetch-lock/note", "x")
+    before = all_files()
+    outcome = run_command("update https://example.com/prices.csv {operands}")
+    expect outcome.exit_code == exit_code and outcome.stdout == ""
+    expect outcome.stderr.contains(reason) and all_files() == before
   })
 }
 

@@ -37,6 +37,30 @@ assert shell("letters /dev/stdout --block-size 4").stdout == (
     b"d75caba84d6df4ea a56362a10c816abf206d72cb914e2d5ca454eb9c7e744f88b1a1422c379e9942\n"
 )
 
+# An empty file has no blocks, and equal blocks each have their line.
+write("empty.csv", b"")
+outcome = shell("empty.csv /dev/stdout")
+assert outcome.returncode == 0 and outcome.stdout == (
+    b"blockfetch 1\nlength 0\nblock-size 4096\n"
+    b"sha256 e3b0c44298fc1c149afbf4c8996fb92427ae41e4649b934ca495991b7852b855\n"
+), outcome
+
+ROWS_SHA256 = "7d47e2199aeea68f3b7e74f4fc13913914fdbf255f9d68a4084cf87d00d704ef"
+write("rows", b"AAAABBBBAAAA")
+outcome = shell("rows /dev/stdout --block-size 4")
+assert outcome.returncode == 0 and outcome.stdout.decode() == (
+    f"blockfetch 1\nlength 12\nblock-size 4\nsha256 {ROWS_SHA256}\n"
+    "796356d00bf160ac 63c1dd951ffedf6f7fd968ad4efa39b8ed584f162f46e715114ee184f8de9201\n"
+    "306cbe8c5ae55658 4a8d8134f29b0b7b60c126f5532bc9f5d9bb73037373cf6fb872d81f1dcefdfd\n"
+    "796356d00bf160ac 63c1dd951ffedf6f7fd968ad4efa39b8ed584f162f46e715114ee184f8de9201\n"
+), outcome
+
+# The largest block size is accepted, and the next one isn't.
+outcome = shell("rows /dev/stdout --block-size 16777216")
+assert (outcome.returncode, outcome.stdout) == (0, one_block_list(12, "93c91068acf8fcb0", ROWS_SHA256, 16777216)), outcome
+outcome = shell("rows /dev/stdout --block-size 16777217")
+assert (outcome.returncode, outcome.stdout) == (2, b"") and b"--block-size" in outcome.stderr, outcome
+
 os.makedirs("cur")
 os.makedirs("prev")
 write("prev/prices.csv", PRICES)
