@@ -21,7 +21,12 @@ import ./samples { Letter, SmallBlockSize, list_of, spell }
 with scenarios
 with Peers = Servers {}
 
-fn with_tool(scene: fn()) { scenarios.run(main, autostart: false, scene) }
+// `beside` is a server for the responses that a fake peer can't give.
+fn with_tool(beside: concurrent fn() = no_server, scene: fn()) {
+  scenarios.run(main, autostart: false, beside: beside, scene)
+}
+
+fn no_server() {}
 
 // ## index
 
@@ -280,7 +285,14 @@ fn with_office(scene: fn()) {
   })
 }
 
-fn update_command(options: Str) -> Text { "update {peer_address("publisher")}/file file {options}" }
+fn update_command(options: Str = "", file: Str = "file") -> Text {
+  "update {peer_address("publisher")}/file {file} {options}"
+}
+
+// The list is still the publisher's, but the ranges come from this server.
+fn update_command_from(server: Str, file: Str = "file") -> Text {
+  "update {server}/file {file} --list {peer_address("publisher")}/file.blocks"
+}
 
 fn update_with(options: Str) -> CommandResult { run_command(update_command(options)) }
 
@@ -348,7 +360,7 @@ test "a signal isn't taken for a publisher who states no length" {
   with_office(() => {
     write_file("file", "?{today}")
     Peers.length_manner = :never
-    process = start_command(update_command(""))
+    process = start_command(update_command())
     wait(5s)
     process.signal(:term)
     _ = process.wait_for_exit(5s)
@@ -378,7 +390,7 @@ test "a bad list leaves the old file" {
 // The list's address gives these bytes, says that 600 MB are to come, and falls silent. The update
 // has to fail long before that silence would end it.
 fn expect_refusal_from_start(start: [u8], reason: Str) {
-  scenarios.run(main, autostart: false, beside: () => serve_unending(start), () => {
+  with_tool(beside: () => serve_unending(start), () => {
     write_file("file", yesterday)
     began = Clock.monotonic()
     expect_refusal(run_command("update {unending_address}/file file"), 1, reason)
@@ -458,7 +470,7 @@ test "update refuses a wrong command line" {
     expect_refusal(update_with("--list nowhere"), 2, "--list has to be an http")
     expect_refusal(update_with("--mirror nowhere"), 2, "--mirror has to be an http")
     expect_refusal(update_with("--join-gap -1"), 2, "--join-gap")
-    expect_refusal(run_command("update {peer_address("publisher")}/file ."), 3, "folder")
+    expect_refusal(run_command(update_command(file: ".")), 3, "folder")
   })
 }
 
@@ -693,9 +705,9 @@ test "a cache that holds yesterday's file is passed by on the second try" {
 
 // Passes the scene a command whose publisher sends its list at once, and then a byte in 20 seconds.
 fn with_dripping_publisher(block_size: BlockSize, scene: fn(Text)) {
-  scenarios.run(main, autostart: false, beside: () => serve_drips(today, 20s), () => {
+  with_tool(beside: () => serve_drips(today, 20s), () => {
     publish(today, block_size)
-    scene("update {dripping_address}/file file --list {peer_address("publisher")}/file.blocks")
+    scene(update_command_from(dripping_address))
     expect read_file("file") == today
   })
 }
@@ -715,9 +727,9 @@ test "the time limit is for one block, and not for a whole range" {
 }
 
 test "a server's last try has the limit too" {
-  scenarios.run(main, autostart: false, beside: () => serve_drips(today, 20s), () => {
+  with_tool(beside: () => serve_drips(today, 20s), () => {
     publish(today, 7)
-    command = "update {dripping_address}/file file --list {peer_address("publisher")}/file.blocks"
+    command = update_command_from(dripping_address)
     stderr = expect_three_slow_tries(command + each("", " {mirror("mirror", yesterday)}"), 2m)
     expect stderr.count("it was too slow") == 3
   })
@@ -735,17 +747,16 @@ fn expect_three_slow_tries(command: Str, limit: Duration) -> Text {
 
 test "a list that drips is given up" {
   list = list_of(today, 4).encode()
-  scenarios.run(main, autostart: false, beside: () => serve_drips(list, 10s), () => {
+  with_tool(beside: () => serve_drips(list, 10s), () => {
     expect expect_three_slow_tries("update {dripping_address}/file file", 2m)
       == "blockfetch: can't get the block list from {dripping_address}/...: it was too slow\n"
   })
 }
 
 test "an only server that drips is given up" {
-  scenarios.run(main, autostart: false, beside: () => serve_drips(today, 10s), () => {
+  with_tool(beside: () => serve_drips(today, 10s), () => {
     publish(today, 30)
-    command = "update {dripping_address}/file file --list {peer_address("publisher")}/file.blocks"
-    expect expect_three_slow_tries(command, 2m)
+    expect expect_three_slow_tries(update_command_from(dripping_address), 2m)
       == "blockfetch: {dripping_address}/..., at byte 0: it was too slow\n".repeat(3)
         + "blockfetch: no server has a good block at byte 0\n"
   })
@@ -756,7 +767,7 @@ test "a try at the list gets a second more for each KiB that has come" {
   (pause, exit_code) = each((14.2s, 0), (14.3s, 1))
   file = "x".repeat(400)
   list = list_of(file, 4).encode()
-  scenarios.run(main, autostart: false, beside: () => serve_drips(list, pause, 1024), () => {
+  with_tool(beside: () => serve_drips(list, pause, 1024), () => {
     publish(file)
     process = start_command(update_command("--list {dripping_address}/list"))
     expect process.wait_for_exit(1h) == exit_code
@@ -767,10 +778,9 @@ test "a try at a block gets a second more for each KiB in it" {
   // The eighth and last piece is due after 128 seconds.
   (pause, exit_code) = each((15.9s, 0), (16.1s, 1))
   file = "x".repeat(8192)
-  scenarios.run(main, autostart: false, beside: () => serve_drips(file, pause, 1024), () => {
+  with_tool(beside: () => serve_drips(file, pause, 1024), () => {
     publish(file, 8192)
-    command = "update {dripping_address}/file file --list {peer_address("publisher")}/file.blocks"
-    expect start_command(command).wait_for_exit(1h) == exit_code
+    expect start_command(update_command_from(dripping_address)).wait_for_exit(1h) == exit_code
   })
 }
 
@@ -780,7 +790,7 @@ type MirrorCount = Int where 0 <= it <= 2
 
 test "no server keeps an update waiting without end" (pause: PauseSeconds, mirrors: MirrorCount) {
   (wanted, stall) = (each(Wanted.all), each(Stall.all))
-  scenarios.run(main, autostart: false, beside: () => serve_stalls(stall, 1s * pause), () => {
+  with_tool(beside: () => serve_stalls(stall, 1s * pause), () => {
     write_file("file", if wanted is :length { today } else { yesterday })
     publish(today, 30)
     lists = if wanted is :list { stalling_address } else { peer_address("publisher") }
@@ -989,7 +999,7 @@ test "without the option, a busy answer is a fault" {
   name = each("publisher list", "publisher 0-23")
   with_office(() => {
     Peers.refusals[name] = List.filled(10, refusal(503, "150"))
-    outcome = run_for(0s, update_command(""))
+    outcome = run_for(0s, update_command())
     expect_refusal(outcome, 1, "it answered with status 503")
     expect not outcome.stderr.contains("busy")
     expect visit_names().count(visited => visited == name) == 3
@@ -1014,7 +1024,7 @@ test "the option changes nothing for any other answer" {
 
 test "a busy answer counts even if its page breaks off, drips or falls silent" {
   (pause, is_list) = (each(0s, 20s, 1m), each(true, false))
-  scenarios.run(main, autostart: false, beside: () => serve_broken_pages(503, pause), () => {
+  with_tool(beside: () => serve_broken_pages(503, pause), () => {
     publish(today)
     list = "{if is_list { breaking_address } else { peer_address("publisher") }}/file.blocks"
     process = start_command("update {breaking_address}/file file --wait-if-busy --list {list}")
@@ -1026,7 +1036,7 @@ test "a busy answer counts even if its page breaks off, drips or falls silent" {
 
 test "the option changes nothing for any other page that breaks off" {
   (status, sends) = each((404, 3), (500, 9), (502, 9))
-  scenarios.run(main, autostart: false, beside: () => serve_broken_pages(status, 1s), () => {
+  with_tool(beside: () => serve_broken_pages(status, 1s), () => {
     command = "update {breaking_address}/file file"
     outcomes = ["", "--wait-if-busy"].map(option => {
       began = Clock.monotonic()
@@ -1373,8 +1383,6 @@ test "an update that's waiting for a range can't undo a newer one" {
   })
 }
 
-fn update_of(path: Str) -> Text { "update {peer_address("publisher")}/file {path}" }
-
 table Spelling | path: Str {
   plain        | "file"
   dotted       | "./file"
@@ -1386,15 +1394,11 @@ table Spelling | path: Str {
 }
 
 fn make_links() {
-  main_host().run_function(() => {
-    {
-      io.make_folders("folder")
-      file_details.make_symlink("../file", "folder/link")
-      file_details.make_symlink("folder/link", "link")
-      file_details.make_symlink(".", "same_folder")
-    } catch e {
-      panic("can't make the links: {e}")
-    }
+  on_disk(() => {
+    io.make_folders("folder")
+    file_details.make_symlink("../file", "folder/link")
+    file_details.make_symlink("folder/link", "link")
+    file_details.make_symlink(".", "same_folder")
   })
 }
 
@@ -1414,11 +1418,11 @@ test "a file has one update at a time, however it's named and however that one e
     publish(today)
 
     // The first waits for the list, or else for a range or the length.
-    command = update_of(first_name.path)
+    command = update_command(file: first_name.path)
     set_peer("publisher", :slow(10s))
     first = start_command(command)
     wait(if has_list { 15s } else { 5s })
-    second = start_command(update_of(second_name.path))
+    second = start_command(update_command(file: second_name.path))
     expect second.wait_for_exit(1s) == 3
     expect second.stdout() == "" and second.stderr() == kept_out.stderr
     expect read_file_bytes("file") == old_bytes
@@ -1432,7 +1436,7 @@ test "a file has one update at a time, however it's named and however that one e
 
     expect first.wait_for_exit(1m) is not none
     publish(yesterday)
-    expect run_command(update_of(second_name.path)).exit_code == 0
+    expect run_command(update_command(file: second_name.path)).exit_code == 0
     expect read_file("file") == yesterday
   })
 }
@@ -1440,13 +1444,13 @@ test "a file has one update at a time, however it's named and however that one e
 test "the lock is one empty file, which any user can lock next" {
   with_office(() => {
     expect update_with("").exit_code == 0
-    expect run_command(update_of("/here")).exit_code == 3
-    expect run_command(update_of("gone/file")) == CommandResult {
+    expect run_command(update_command(file: "/here")).exit_code == 3
+    expect run_command(update_command(file: "gone/file")) == CommandResult {
       exit_code: 3,
       stderr: "blockfetch: \"gone/file\": no such file or folder\n",
     }
 
-    main_host().run_function(() => {
+    on_disk(() => {
       expect io.list_names(".").filter(name => name.contains("file"))
         == ["file", "file.blockfetch-lock"]
       expect not io.exists("/here.blockfetch-lock")
@@ -1461,11 +1465,13 @@ test "different files in one folder are updated together" {
   long = "x".repeat(254)
   names = ["file", "file2", "file.lock", "{long}1", "{long}2"].map(name => Text(name))
   with_office(() => {
-    commands = names.map(name => update_of(name))
+    commands = names.map(name => update_command(file: name))
     set_peer("publisher", :slow(10s))
     processes = commands.map(command => start_command(command))
     wait(5s)
-    for name in names { expect run_command(update_of("./{name}")) == kept_out }
+    for name in names {
+      expect run_command(update_command(file: "./{name}")) == kept_out
+    }
 
     wait(16s)
     expect processes.all(process => process.exit_code() == 0)
@@ -1525,7 +1531,7 @@ test "an update that's locked out, or gets no list, leaves what's kept" {
   after_outage(() => {
     Peers.list = "<html>"
     set_peer("publisher", :slow(10s))
-    first = start_command(update_command(""))
+    first = start_command(update_command())
     wait(5s)
     expect update_with("") == kept_out
     expect first.wait_for_exit(5m) == 1 and not first.stderr().contains("kept")
@@ -1535,10 +1541,9 @@ test "an update that's locked out, or gets no list, leaves what's kept" {
 
 test "what's kept outlasts a signal and a kill" {
   signal = each(unix.SignalKind.int, :term, :hup, :kill)
-  scenarios.run(main, autostart: false, beside: () => serve_drips(today, 1s), () => {
+  with_tool(beside: () => serve_drips(today, 1s), () => {
     publish(today)
-    list = "{peer_address("publisher")}/file.blocks"
-    process = start_command("update {dripping_address}/file file --list {list}")
+    process = start_command(update_command_from(dripping_address))
     wait(10.5s)
     process.signal(signal)
     expect process.wait_for_exit(1s) is not none
@@ -1552,7 +1557,7 @@ test "the kept file of a long name is named as its lock is" {
   with_tool(() => {
     name = "x".repeat(each(239, 240))
     publish_with_outage(edition)
-    expect run_command(update_of(name)).stderr.ends_with(kept_line(16))
+    expect run_command(update_command(file: name)).stderr.ends_with(kept_line(16))
     stem = if name.size == 239 { name } else { codec.hex(sha256.sha256(name)) }
     expect on_disk(() => io.list_names(".")).filter(found => found.contains("blockfetch"))
       == ["{stem}.blockfetch-kept", "{stem}.blockfetch-lock"]
@@ -1655,7 +1660,8 @@ test "a retry finds what's kept by any name of the file" {
   after_outage(() => {
     make_links()
     publish(edition)
-    expect run_command(update_of(each(Spelling.all).path)).stdout == report(16, 4, kept: 8)
+    expect run_command(update_command(file: each(Spelling.all).path)).stdout
+      == report(16, 4, kept: 8)
     expect read_file(kept_file) is none
   })
 }
@@ -1729,7 +1735,7 @@ test "a kept block that's damaged or cut off after it was found is downloaded" {
   after_outage(() => {
     publish("DDDDCCCC")
     set_peer("publisher", :slow(10s))
-    process = start_command(update_command(""))
+    process = start_command(update_command())
     wait(15s)  // It's now waiting for the file's length.
     write_file(kept_file, contents)
     expect process.wait_for_exit(1m) == 0 and process.stdout() == report(4, 4, kept: 4)
@@ -1836,7 +1842,7 @@ test "an edition that has shrunk trims what's kept, however its update ends" {
     write_file("file", "AAAA")
     write_file(kept_file, "....AAAA....CCCC" + ".".repeat(100))
     publish_with_outage("AAAAEEEECCCC")
-    command = update_command("")
+    command = update_command()
     set_peer("publisher", :slow(10s))
     process = start_command(command)
     wait(15s)
@@ -1891,7 +1897,7 @@ test "--no-resume leaves nothing after a failure, even with no list" {
 test "--no-resume discards nothing until it has the lock" {
   after_outage(() => {
     set_peer("publisher", :slow(10s))
-    _ = start_command(update_command(""))
+    _ = start_command(update_command())
     wait(5s)
     expect update_with("--no-resume") == kept_out and read_file(kept_file) == "CCCCDDDD"
   })
@@ -1925,9 +1931,9 @@ test "--no-resume discards nothing if the command is refused" {
 
 // Everything on the disk, with its mode, owner and contents.
 fn all_files() -> Map<Text, Text> {
-  main_host().run_function(() => {
+  on_disk(() => {
     var files = Map<Text, Text>()
-    for entry in io.walk("/here", _ => true) catch e { panic("can't list the disk: {e}") } {
+    for entry in io.walk("/here", _ => true) {
       details = (file_details.metadata(entry.path, false) catch _ { none }) else continue
       contents = if details.kind is :file {
         io.read_text(entry.path) catch _ { "?" }
@@ -1953,7 +1959,7 @@ test "an update changes only the file and its own files, however it's named" {
 
     Peers.files["publisher"] = concat([each(today, today.replace("3333", "????"))])
     before = all_files()
-    _ = run_command(update_of(each(Spelling.all).path) + each("", " --no-resume"))
+    _ = run_command(update_command(each("", "--no-resume"), each(Spelling.all).path))
     var after = all_files()
     after["file"] = before["file"]
     expect after.swap_remove("file.blockfetch-lock") is not none
@@ -1977,8 +1983,7 @@ fn start_held_update(path: Str, waits_for_list: Bool) -> scenarios.HostProcess {
   }
 
   publish(today)
-  list = "{peer_address("publisher")}/file.blocks"
-  process = start_command("update {peer_address("held")}/file {path} --list {list}")
+  process = start_command(update_command_from(peer_address("held"), path))
   wait(5s)
   process
 }
@@ -1992,7 +1997,7 @@ test "moving a folder or a link doesn't take a file back an edition" {
     first = start_held_update(move.file, waits_for_list: true)
     move.make()
     publish(tomorrow)
-    expect run_command(update_of(move.file)).exit_code == 0
+    expect run_command(update_command(file: move.file)).exit_code == 0
     expect first.wait_for_exit(1m) == 0
     expect on_disk(() => io.read_text("{move.file}")) == tomorrow
     expect read_file(if move is :folder_rotated { "prev/f" } else { "cur/f" }) == today
@@ -2047,7 +2052,7 @@ test "an update stays with the file that it started on, whenever and however tha
     write_file("next/f", "AAAAZZZZ")
     write_file("next/f.blockfetch-kept", "YYYY")
     publish("AAAABBBB")
-    run = run_with_change("{update_of(move.file)} {options}", 120, () => move.make()) else return
+    run = run_with_change(update_command(options, move.file), 120, () => move.make()) else return
 
     changed = run.changed_since()
     stayed = changed.all(name => belongs_to(name, move.first_place))
@@ -2109,7 +2114,7 @@ test "an update never gives back access, whenever and however it was taken away"
     for name in ["file", "example"] { write_file(name, "AAAA") }
     restriction.make("example")
     publish("AAAABBBB")
-    run = run_with_change(update_command(""), 120, () => restriction.make("file")) else return
+    run = run_with_change(update_command(), 120, () => restriction.make("file")) else return
 
     if run.outcome.exit_code != 0 {
       expect run.outcome.exit_code == 3 and run.outcome.stderr.contains("permissions")
@@ -2164,7 +2169,7 @@ test "a flaky network never gives a wrong file or a wrong report" {
 }
 
 test "two updates at once act as if one ran after the other" {
-  with_office(() => check_concurrent(update_command(""), update_command("--join-gap 0"), busy: [
+  with_office(() => check_concurrent(update_command(), update_command("--join-gap 0"), busy: [
     "already being updated",
   ]))
 }
@@ -2191,7 +2196,7 @@ test "a file that may not be written isn't replaced, but its folder needn't be r
     write_file("drop/file", yesterday)
     publish(today)
     on_disk(() => file_details.chmod("drop/file", 0o444))
-    expect run_command(update_of("drop/file"))
+    expect run_command(update_command(file: "drop/file"))
       == CommandResult { exit_code: 3, stderr: "blockfetch: \"drop/file\": access is denied\n" }
 
     on_disk(() => {
@@ -2199,7 +2204,7 @@ test "a file that may not be written isn't replaced, but its folder needn't be r
       file_details.chmod("drop", 0o300)
     })
 
-    expect run_command(update_of("drop/file")) == CommandResult { stdout: report(6, 24) }
+    expect run_command(update_command(file: "drop/file")) == CommandResult { stdout: report(6, 24) }
     expect read_file("drop/file") == today and read_file("drop/{kept_file}") is none
   })
 }
@@ -2216,7 +2221,7 @@ test "a path that can't lead to a file is refused, and nothing is made" {
     path = each("file/", "file/.", "file/file", "gone/", "gone/.", "gone/..")
     before = all_files()
     reason = if path.starts_with("file") { "it isn't a folder" } else { "no such file or folder" }
-    expect_refusal(run_command(update_of(path) + " {mirror("mirror", today)}"), 3, reason)
+    expect_refusal(run_command(update_command(mirror("mirror", today), path)), 3, reason)
     expect all_files() == before
   })
 }
