@@ -30,23 +30,29 @@ pub fn refusal(status: Int, retry_after: Str) -> FakeResponse {
   FakeResponse { status, headers: [("retry-after", retry_after)] }
 }
 
-// `requests` has a line such as "publisher 4-7" for each range that was asked for, and
-// `length_requests` has the server's name for each time that the file's length was. `cached` has
-// what a cache in front of a server gives in its place, unless it's asked for a fresh copy.
-// `refusals` has the answers that come first, in order, for a visit of each name. `busy_turns` has
-// the Retry-After for each of the next visits to any server, or none if that one is served.
 pub shared data Servers {
+  // The publisher's list, and each server's file.
   list: Text = "",
   files: Map<Text, List<u8>> = Map(),
+
+  // What a cache in front of a server gives in its place, unless it's asked for a fresh copy.
+  cached: Map<Text, List<u8>> = Map(),
+
+  // How each server answers a range, and how the publisher answers a request for the length.
   manners: Map<Text, Manner> = Map(),
   length_manner: LengthManner = :direct,
-  mirror_address: Text = "",
-  cached: Map<Text, List<u8>> = Map(),
-  requests: List<Text> = [],
-  length_requests: List<Text> = [],
-  refusals: Map<Text, List<FakeResponse>> = Map(),
+  mirror_address: Text = "",  // where `moved_to_mirror` leads
+
+  // The answers of any kind that come first, in order, for a visit of each name.
+  scripted: Map<Text, List<FakeResponse>> = Map(),
+
+  // The Retry-After for each of the next visits to any server, or none if that one is served.
   busy_turns: List<u16?> = [],
+
+  // What has been asked for. `requests` leaves out the visits that got one of those two answers.
   visits: List<Visit> = [],
+  requests: List<Text> = [],         // such as "publisher 4-7", for each range
+  length_requests: List<Text> = [],  // the server's name, for each request for the length
 }
 
 pub Servers is Peers {
@@ -84,7 +90,7 @@ pub Servers is Peers {
   }
 }
 
-// Records a visit, and returns its refusal if one is due.
+// Records a visit, and returns its busy or scripted answer if one is due.
 fn Servers.visit(edit self, request: PeerRequest) -> FakeResponse? {
   name = "{request.peer} {request.header("range")?.strip_prefix("bytes=") else "list"}"
   @visits.push(Visit { name, at: request.at, headers: request.header_text })
@@ -92,7 +98,7 @@ fn Servers.visit(edit self, request: PeerRequest) -> FakeResponse? {
     return refusal(503, "{seconds}")
   }
 
-  edit due = @refusals.get(name) else return none
+  edit due = @scripted.get(name) else return none
   if due.is_empty() { none } else { due.remove(0) }
 }
 

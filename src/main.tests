@@ -543,7 +543,7 @@ test "a mirror on the publisher's own server can't supply the list" {
   with_office(() => {
     write_file("file", today)
     Peers.files["mirror"] = copy today.replace("1111", "0000").bytes
-    Peers.refusals["publisher list"] = [redirect("/mirror/file.blocks")]
+    Peers.scripted["publisher list"] = [redirect("/mirror/file.blocks")]
     outcome = update_with("--mirror {peer_address("publisher")}/mirror/file")
     expect read_file("file") == today
     expect outcome == CommandResult {
@@ -597,7 +597,7 @@ test "the list is refused just if its redirects end at a mirror's, however that'
     if has_list_option {
       options.add(" --list {peer_address("publisher")}/moved?to={to.percent_encode()}")
     } else {
-      Peers.refusals["publisher list"] = [redirect(to)]
+      Peers.scripted["publisher list"] = [redirect(to)]
     }
 
     outcome = update_with(options)
@@ -613,7 +613,7 @@ test "the list that --list names isn't a mirror's, even after a redirect" {
   with_office(() => {
     mirrors = mirror("mirror", today)
     if each(false, true) {
-      Peers.refusals["mirror list"] = [redirect("/file.blocks?again")]
+      Peers.scripted["mirror list"] = [redirect("/file.blocks?again")]
     }
 
     expect update_with("{mirrors} --list {peer_address("mirror")}/file.blocks")
@@ -624,7 +624,7 @@ test "the list that --list names isn't a mirror's, even after a redirect" {
 test "a mirror that the list is redirected to isn't waited for, or asked again" {
   with_office(() => {
     lists = peer_address("lists")
-    Peers.refusals["lists list"] = [each(refusal(503, "600"), FakeResponse { status: 404 })]
+    Peers.scripted["lists list"] = [each(refusal(503, "600"), FakeResponse { status: 404 })]
     command = waiting_command("--list {lists}/moved?to=/file.blocks --mirror {lists}/file")
     expect_refusal(run_for(0s, command), 1, "redirected to a mirror")
     expect visit_names() == ["lists list"]
@@ -672,8 +672,8 @@ test "a mirror that was passed over gets all of its tries before a block is give
   with_office(() => {
     Peers.manners["publisher"] = :ends_early
     Peers.files["publisher"] = copy today.replace("bbbb", "????").bytes
-    Peers.refusals["mirror 4-23"] = [FakeResponse { status: 404 }]
-    Peers.refusals["mirror 12-23"] = List.filled(2, FakeResponse { status: 404 })
+    Peers.scripted["mirror 4-23"] = [FakeResponse { status: 404 }]
+    Peers.scripted["mirror 12-23"] = List.filled(2, FakeResponse { status: 404 })
     expect update_with(mirror("mirror", today)).stdout == report(6, 24)
     expect visit_names().join(",")
       == "publisher list,publisher 0-23,mirror 4-23,publisher 4-23,publisher 8-23,"
@@ -850,7 +850,7 @@ fn visit_names() -> List<Text> { Peers.visits.map(visit => visit.name) }
 test "an hour's maintenance is waited for, in seconds or until a date" {
   with_office(() => {
     retry_after = each("3600", time.format_http(Clock.now() + 1h))
-    Peers.refusals["publisher list"] = [refusal(503, retry_after)]
+    Peers.scripted["publisher list"] = [refusal(503, retry_after)]
     expect run_for(1h, waiting_command())
       == CommandResult { stdout: report(6, 24), stderr: waiting_lines([3600]) }
     expect Peers.visits[1].at - Peers.visits[0].at >= 1h and read_file("file") == today
@@ -861,7 +861,7 @@ test "a list that's busy for over six hours is given up, and isn't asked for aga
   // The requests take time too, so a sixth wait of an hour would end just past the limit.
   (seconds, waits) = each((3600, 5), (21_600, 1), (21_601, 0), (Int.max_value(), 0))
   with_office(() => {
-    Peers.refusals["publisher list"] = List.filled(waits + 1, refusal(503, "{seconds}"))
+    Peers.scripted["publisher list"] = List.filled(waits + 1, refusal(503, "{seconds}"))
     expect run_for(1s * seconds * waits, waiting_command()) == CommandResult {
       exit_code: 1,
       stderr: waiting_lines(List.filled(waits, seconds))
@@ -875,7 +875,7 @@ test "a list that's busy for over six hours is given up, and isn't asked for aga
 
 test "a busy range is asked for again after each wait, by the same request" {
   with_office(() => {
-    Peers.refusals["publisher 0-23"] = [refusal(503, "600"), refusal(429, "5")]
+    Peers.scripted["publisher 0-23"] = [refusal(503, "600"), refusal(429, "5")]
     expect run_for(605s, waiting_command(each("", mirror("mirror", today))))
       == CommandResult { stdout: report(6, 24), stderr: waiting_lines([600, 5]) }
     [_, first, second, third] = Peers.visits else panic("there should be four requests")
@@ -888,7 +888,7 @@ test "waits use up no try, and none of its time, even if the busy answers are sl
   (name, count, delay) = (each("publisher list", "publisher 0-23"), each(12, 200), each(0s, 20s))
   with_office(() => {
     answer = FakeResponse { ..refusal(429, each("0", "1")), delay_ms: delay.ms() }
-    Peers.refusals[name] = List.filled(count, answer)
+    Peers.scripted[name] = List.filled(count, answer)
     expect run_for((1s + delay) * count, waiting_command())
       == CommandResult { stdout: report(6, 24), stderr: waiting_lines(List.filled(count, 1)) }
   })
@@ -897,7 +897,7 @@ test "waits use up no try, and none of its time, even if the busy answers are sl
 test "earlier waits, for the list or another range, don't count toward the six hours" {
   with_office(() => {
     for wanted in ["list", "0-3", "8-11", "20-23"] {
-      Peers.refusals["publisher {wanted}"] = [refusal(503, "21600")]
+      Peers.scripted["publisher {wanted}"] = [refusal(503, "21600")]
     }
 
     expect run_for(24h, waiting_command("--join-gap 0")).stdout == report(18, 12)
@@ -911,7 +911,7 @@ fn too_busy_line(peer: Str, offset: Int) -> Text {
 test "a server that's always busy can't keep an update waiting without end" {
   (seconds, waits) = each((1000, 21), (Int.max_value(), 0))
   with_office(() => {
-    Peers.refusals["publisher 8-11"] = List.filled(100, refusal(503, "{seconds}"))
+    Peers.scripted["publisher 8-11"] = List.filled(100, refusal(503, "{seconds}"))
     stderr = waiting_lines(List.filled(waits, seconds)) + too_busy_line("publisher", 8)
     (options, expected) = each(
       (mirror("mirror", today), CommandResult { stdout: report(18, 12), stderr }),
@@ -931,16 +931,16 @@ test "a server that's always busy can't keep an update waiting without end" {
 test "the time that busy answers take counts toward the six hours" {
   with_office(() => {
     slow = FakeResponse { ..refusal(503, "1"), delay_ms: 29_000 }
-    Peers.refusals["publisher 0-23"] = List.filled(1000, slow)
+    Peers.scripted["publisher 0-23"] = List.filled(1000, slow)
     expect start_command(waiting_command()).wait_for_exit(6h + 1m) == 1
   })
 }
 
 test "a server that was given up isn't asked again, and a mirror keeps its three tries" {
   with_office(() => {
-    Peers.refusals["publisher 0-11"] = [refusal(503, "86400")]
+    Peers.scripted["publisher 0-11"] = [refusal(503, "86400")]
     for span in ["0-11", "20-23"] {
-      Peers.refusals["mirror {span}"] = List.filled(2, FakeResponse { status: 404 })
+      Peers.scripted["mirror {span}"] = List.filled(2, FakeResponse { status: 404 })
     }
 
     options = "--join-gap 4 {mirror("publisher", today)} {mirror("mirror", today)}"
@@ -952,8 +952,8 @@ test "a server that was given up isn't asked again, and a mirror keeps its three
 
 test "a busy answer that comes after a redirect is waited for" {
   with_office(() => {
-    Peers.refusals["publisher 0-23"] = List.filled(2, redirect("{peer_address("mirror")}/file"))
-    Peers.refusals["mirror 0-23"] = [refusal(503, "150")]
+    Peers.scripted["publisher 0-23"] = List.filled(2, redirect("{peer_address("mirror")}/file"))
+    Peers.scripted["mirror 0-23"] = [refusal(503, "150")]
     expect run_for(150s, waiting_command(mirror("mirror", today)))
       == CommandResult { stdout: report(6, 24), stderr: waiting_lines([150]) }
   })
@@ -962,9 +962,9 @@ test "a busy answer that comes after a redirect is waited for" {
 test "a server that was given up isn't reached again because one redirects to it" {
   (from, to) = each(("publisher", "mirror"), ("mirror", "publisher"))
   with_office(() => {
-    Peers.refusals["{from} 0-23"] = List.filled(3, redirect("{peer_address(to)}/file"))
-    Peers.refusals["{to} 0-23"] = [refusal(503, "86400")]
-    Peers.refusals["good 0-23"] = List.filled(2, FakeResponse { status: 404 })
+    Peers.scripted["{from} 0-23"] = List.filled(3, redirect("{peer_address(to)}/file"))
+    Peers.scripted["{to} 0-23"] = [refusal(503, "86400")]
+    Peers.scripted["good 0-23"] = List.filled(2, FakeResponse { status: 404 })
     options = "{mirror("mirror", today)} {mirror("good", today)}"
     expect run_for(0s, waiting_command(options)).stdout == report(6, 24)
     expect visit_names().count(name => name == "{to} 0-23") == 1
@@ -974,7 +974,7 @@ test "a server that was given up isn't reached again because one redirects to it
 test "a mirror on the same server is still asked, but can't redirect to what was given up" {
   with_office(() => {
     publisher = peer_address("publisher")
-    Peers.refusals["publisher 0-23"] = [refusal(503, "86400")]
+    Peers.scripted["publisher 0-23"] = [refusal(503, "86400")]
     (path, exit_code) = each(("file?guest", 0), ("moved?to=/file", 1))
     expect run_for(0s, waiting_command("--mirror {publisher}/{path}")).exit_code == exit_code
   })
@@ -983,7 +983,7 @@ test "a mirror on the same server is still asked, but can't redirect to what was
 test "a signal ends a wait at once, and the file is locked until then" {
   (name, kept) = each(("publisher list", 0), ("publisher 8-11", 4))
   with_office(() => {
-    Peers.refusals[name] = [refusal(503, "600")]
+    Peers.scripted[name] = [refusal(503, "600")]
     process = start_command(waiting_command("--join-gap 0 {mirror("mirror", today)}"))
     wait(5m)
     expect process.stderr() == waiting_lines([600]) and update_with("") == kept_out
@@ -998,7 +998,7 @@ test "a signal ends a wait at once, and the file is locked until then" {
 test "without the option, a busy answer is a fault" {
   name = each("publisher list", "publisher 0-23")
   with_office(() => {
-    Peers.refusals[name] = List.filled(10, refusal(503, "150"))
+    Peers.scripted[name] = List.filled(10, refusal(503, "150"))
     outcome = run_for(0s, update_command())
     expect_refusal(outcome, 1, "it answered with status 503")
     expect not outcome.stderr.contains("busy")
@@ -1016,7 +1016,7 @@ test "the option changes nothing for any other answer" {
     (refusal(404, "2"), 3),
   )
   with_office(() => {
-    Peers.refusals[name] = List.filled(2 * sends, answer)
+    Peers.scripted[name] = List.filled(2 * sends, answer)
     expect update_with("--wait-if-busy") == update_with("")
     expect visit_names().count(visited => visited == name) == 2 * sends
   })
@@ -1975,10 +1975,10 @@ fn start_held_update(path: Str, waits_for_list: Bool) -> scenarios.HostProcess {
   Peers.files["held"] = copy today.bytes
   if waits_for_list {
     list_answer = FakeResponse { body: list_of(today, 4).encode(), delay_ms: 20_000 }
-    Peers.refusals["publisher list"] = [list_answer]
+    Peers.scripted["publisher list"] = [list_answer]
   } else {
     for span in ["0-23", "0-29"] {
-      Peers.refusals["held {span}"] = [FakeResponse { body: today, delay_ms: 20_000 }]
+      Peers.scripted["held {span}"] = [FakeResponse { body: today, delay_ms: 20_000 }]
     }
   }
 
