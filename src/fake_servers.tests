@@ -1,6 +1,4 @@
 // The publisher's web server and its mirrors, for the tests that run the whole command.
-import net
-import tasks
 import server/scenarios { FakeResponse, PeerRequest, Peers }
 import ./samples { list_of }
 
@@ -133,7 +131,7 @@ fn send_length(file: [u8], manner: LengthManner, mirror_address: Str) -> FakeRes
 }
 
 // Returns where a span such as "4-7" starts, and where it ends, which is after its last byte.
-fn parse_span(span: Str) -> (Int, Int) {
+pub fn parse_span(span: Str) -> (Int, Int) {
   [some(first), some(last)] = span.split('-').map(number => number.to_int()) else panic("bad range")
   (first, last + 1)
 }
@@ -161,108 +159,4 @@ fn partial(file: [u8], first: Int, end: Int) -> FakeResponse {
     headers: [("content-range", "bytes {first}-{end - 1}/{file.size}")],
     binary_body: copy file[first..end],
   }
-}
-
-pub const dripping_address = "http://127.0.0.1:8200"
-
-// Serves `file`, or any range of it, at `dripping_address`, with a pause before each piece. That's
-// too short for the server to count as silent.
-pub fn serve_drips(file: [u8], pause: Duration, piece_size: Size = 1) {
-  listener = net.listen("127.0.0.1", 8200) catch e { panic("can't listen: {e}") }
-  tasks.workers(
-    () => listener.next_client(),
-    client => drip(client, file, pause, piece_size) catch _ {},
-  )
-}
-
-fn drip(client: net.Conn, file: [u8], pause: Duration, piece_size: Size) {
-  head = read_head(client) else return
-  span = head.utf8()?.cut_text("bytes=").1
-  (first, end) = if span is some(rest) { parse_span(rest.cut('\r').0) } else { (0, file.size) }
-  status = if span is none { 200 } else { 206 }
-  client.add("HTTP/1.1 {status} OK\r\nconnection: close\r\ncontent-length: {end - first}\r\n")
-  client.add("content-range: bytes {first}-{end - 1}/{file.size}\r\n\r\n")
-  for piece in file[first..end].chunks(piece_size) {
-    if tasks.sleep(pause) is not :woke { return }
-    client.add(piece)
-  }
-}
-
-pub const unending_address = "http://127.0.0.1:8201"
-
-// Answers any request at `unending_address` with the start of a huge body, and then waits.
-pub fn serve_unending(start: [u8]) {
-  listener = net.listen("127.0.0.1", 8201) catch e { panic("can't listen: {e}") }
-  tasks.workers(() => listener.next_client(), client => send_start(client, start) catch _ {})
-}
-
-fn send_start(client: net.Conn, start: [u8]) {
-  _ = read_head(client) else return
-  client.add(concat(["HTTP/1.1 200 OK\r\ncontent-length: 600000000\r\n\r\n", start]))
-  _ = tasks.sleep(1m)
-}
-
-pub const breaking_address = "http://127.0.0.1:8203"
-
-// Answers any request at `breaking_address` with this status and a Retry-After of four hours, and
-// hangs up after ten bytes of the page, with a pause before each.
-pub fn serve_broken_pages(status: Int, pause: Duration) {
-  listener = net.listen("127.0.0.1", 8203) catch e { panic("can't listen: {e}") }
-  tasks.workers(
-    () => listener.next_client(),
-    client => break_page(client, status, pause) catch _ {},
-  )
-}
-
-fn break_page(client: net.Conn, status: Int, pause: Duration) {
-  _ = read_head(client) else return
-  client.add("HTTP/1.1 {status} Error\r\nretry-after: 14400\r\ncontent-length: 100\r\n\r\n")
-  for _ in 0..10 {
-    if tasks.sleep(pause) is not :woke { return }
-    client.add("x")
-  }
-}
-
-// The part of a response that goes on for ever.
-pub type Stall = headers | interim_responses | error_page | redirect_page | chunk_size | empty_gzip
-
-// Returns how the response starts, and what it then repeats.
-fn Stall.bytes(self) -> (Text, List<u8>) {
-  long = "content-length: 1000000\r\n\r\n"
-  match self {
-    :headers => ("HTTP/1.1 200 OK\r\nserver: ", concat(["x"]))
-    :interim_responses => ("", concat(["HTTP/1.1 102 Processing\r\n\r\n"]))
-    :error_page => ("HTTP/1.1 500 Error\r\n{long}", concat(["x"]))
-    :redirect_page => ("HTTP/1.1 302 Found\r\nlocation: /file\r\n{long}", concat(["x"]))
-    :chunk_size => ("HTTP/1.1 200 OK\r\ntransfer-encoding: chunked\r\n\r\n1;", concat(["x"]))
-    :empty_gzip => (
-      "HTTP/1.1 200 OK\r\ncontent-encoding: gzip\r\n\r\n",
-      [0x1f, 0x8b, 8, 0, 0, 0, 0, 0, 0, 3, 3, 0, 0, 0, 0, 0, 0, 0, 0, 0],
-    )
-  }
-}
-
-pub const stalling_address = "http://127.0.0.1:8202"
-
-// Answers any request at `stalling_address` with a response that never ends, and is never silent
-// for longer than `pause`.
-pub fn serve_stalls(stall: Stall, pause: Duration) {
-  listener = net.listen("127.0.0.1", 8202) catch e { panic("can't listen: {e}") }
-  tasks.workers(() => listener.next_client(), client => send_stall(client, stall, pause) catch _ {})
-}
-
-fn send_stall(client: net.Conn, stall: Stall, pause: Duration) {
-  _ = read_head(client) else return
-  (start, repeated) = stall.bytes()
-  client.add(start)
-  while tasks.sleep(pause) is :woke { client.add(repeated) }
-}
-
-fn read_head(client: net.Conn) -> List<u8>? {
-  var head = List<u8>()
-  while not head.contains("\r\n\r\n") {
-    if Net.read(client, edit head, 4096) is not :ok(_) { return none }
-  }
-
-  head
 }

@@ -11,11 +11,11 @@ import server/scenarios {
   set_peer, write_file, check_concurrent, start_command, wait, main_host, set_disk_fault,
   FakeResponse,
 }
-import ./fake_servers {
-  LengthManner, Manner, Servers, Stall, dripping_address, serve_drips, serve_stalls, serve_unending,
-  stalling_address, unending_address, refusal, redirect, breaking_address, serve_broken_pages,
-}
+import ./fake_servers { LengthManner, Manner, Servers, redirect, refusal }
 import ./model
+import ./raw_servers {
+  Stall, raw_address, serve_broken_pages, serve_drips, serve_stalls, serve_unending,
+}
 import ./samples { Letter, SmallBlockSize, list_of, spell }
 
 with scenarios
@@ -393,7 +393,7 @@ fn expect_refusal_from_start(start: [u8], reason: Str) {
   with_tool(beside: () => serve_unending(start), () => {
     write_file("file", yesterday)
     began = Clock.monotonic()
-    expect_refusal(run_command("update {unending_address}/file file"), 1, reason)
+    expect_refusal(run_command("update {raw_address}/file file"), 1, reason)
     expect Clock.monotonic() - began < 5s
   })
 }
@@ -707,7 +707,7 @@ test "a cache that holds yesterday's file is passed by on the second try" {
 fn with_dripping_publisher(block_size: BlockSize, scene: fn(Text)) {
   with_tool(beside: () => serve_drips(today, 20s), () => {
     publish(today, block_size)
-    scene(update_command_from(dripping_address))
+    scene(update_command_from(raw_address))
     expect read_file("file") == today
   })
 }
@@ -729,7 +729,7 @@ test "the time limit is for one block, and not for a whole range" {
 test "a server's last try has the limit too" {
   with_tool(beside: () => serve_drips(today, 20s), () => {
     publish(today, 7)
-    command = update_command_from(dripping_address)
+    command = update_command_from(raw_address)
     stderr = expect_three_slow_tries(command + each("", " {mirror("mirror", yesterday)}"), 2m)
     expect stderr.count("it was too slow") == 3
   })
@@ -748,16 +748,16 @@ fn expect_three_slow_tries(command: Str, limit: Duration) -> Text {
 test "a list that drips is given up" {
   list = list_of(today, 4).encode()
   with_tool(beside: () => serve_drips(list, 10s), () => {
-    expect expect_three_slow_tries("update {dripping_address}/file file", 2m)
-      == "blockfetch: can't get the block list from {dripping_address}/...: it was too slow\n"
+    expect expect_three_slow_tries("update {raw_address}/file file", 2m)
+      == "blockfetch: can't get the block list from {raw_address}/...: it was too slow\n"
   })
 }
 
 test "an only server that drips is given up" {
   with_tool(beside: () => serve_drips(today, 10s), () => {
     publish(today, 30)
-    expect expect_three_slow_tries(update_command_from(dripping_address), 2m)
-      == "blockfetch: {dripping_address}/..., at byte 0: it was too slow\n".repeat(3)
+    expect expect_three_slow_tries(update_command_from(raw_address), 2m)
+      == "blockfetch: {raw_address}/..., at byte 0: it was too slow\n".repeat(3)
         + "blockfetch: no server has a good block at byte 0\n"
   })
 }
@@ -769,7 +769,7 @@ test "a try at the list gets a second more for each KiB that has come" {
   list = list_of(file, 4).encode()
   with_tool(beside: () => serve_drips(list, pause, 1024), () => {
     publish(file)
-    process = start_command(update_command("--list {dripping_address}/list"))
+    process = start_command(update_command("--list {raw_address}/list"))
     expect process.wait_for_exit(1h) == exit_code
   })
 }
@@ -780,7 +780,7 @@ test "a try at a block gets a second more for each KiB in it" {
   file = "x".repeat(8192)
   with_tool(beside: () => serve_drips(file, pause, 1024), () => {
     publish(file, 8192)
-    expect start_command(update_command_from(dripping_address)).wait_for_exit(1h) == exit_code
+    expect start_command(update_command_from(raw_address)).wait_for_exit(1h) == exit_code
   })
 }
 
@@ -793,9 +793,9 @@ test "no server keeps an update waiting without end" (pause: PauseSeconds, mirro
   with_tool(beside: () => serve_stalls(stall, 1s * pause), () => {
     write_file("file", if wanted is :length { today } else { yesterday })
     publish(today, 30)
-    lists = if wanted is :list { stalling_address } else { peer_address("publisher") }
-    options = "--list {lists}/file.blocks" + " --mirror {stalling_address}/other".repeat(mirrors)
-    process = start_command("update {stalling_address}/file file {options}")
+    lists = if wanted is :list { raw_address } else { peer_address("publisher") }
+    options = "--list {lists}/file.blocks" + " --mirror {raw_address}/other".repeat(mirrors)
+    process = start_command("update {raw_address}/file file {options}")
     match wanted {
       :list => expect process.wait_for_exit(3 * 2m + 1s) == 1
       :length => expect process.wait_for_exit(31s) == 0
@@ -1026,8 +1026,8 @@ test "a busy answer counts even if its page breaks off, drips or falls silent" {
   (pause, is_list) = (each(0s, 20s, 1m), each(true, false))
   with_tool(beside: () => serve_broken_pages(503, pause), () => {
     publish(today)
-    list = "{if is_list { breaking_address } else { peer_address("publisher") }}/file.blocks"
-    process = start_command("update {breaking_address}/file file --wait-if-busy --list {list}")
+    list = "{if is_list { raw_address } else { peer_address("publisher") }}/file.blocks"
+    process = start_command("update {raw_address}/file file --wait-if-busy --list {list}")
     expect process.wait_for_exit(4h) is none and process.wait_for_exit(5m) == 1
     expect process.stderr().starts_with(waiting_lines([14_400]))
     expect process.stderr().count("it's busy for too long") == 1
@@ -1037,7 +1037,7 @@ test "a busy answer counts even if its page breaks off, drips or falls silent" {
 test "the option changes nothing for any other page that breaks off" {
   (status, sends) = each((404, 3), (500, 9), (502, 9))
   with_tool(beside: () => serve_broken_pages(status, 1s), () => {
-    command = "update {breaking_address}/file file"
+    command = "update {raw_address}/file file"
     outcomes = ["", "--wait-if-busy"].map(option => {
       began = Clock.monotonic()
       process = start_command("{command} {option}")
@@ -1543,7 +1543,7 @@ test "what's kept outlasts a signal and a kill" {
   signal = each(unix.SignalKind.int, :term, :hup, :kill)
   with_tool(beside: () => serve_drips(today, 1s), () => {
     publish(today)
-    process = start_command(update_command_from(dripping_address))
+    process = start_command(update_command_from(raw_address))
     wait(10.5s)
     process.signal(signal)
     expect process.wait_for_exit(1s) is not none
