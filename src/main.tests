@@ -11,9 +11,9 @@ import server/scenarios {
   set_peer, write_file, check_concurrent, start_command, wait, main_host, set_disk_fault,
   FakeResponse,
 }
-import ./fake_servers { LengthManner, Manner, Servers, redirect, refusal }
-import ./model
-import ./raw_servers {
+import ./scenes/helpers/fake_servers { LengthManner, Manner, Servers, redirect, refusal }
+import ./scenes/helpers/model
+import ./scenes/helpers/raw_servers {
   Stall, raw_address, serve_broken_pages, serve_drips, serve_stalls, serve_unending,
 }
 import ./samples { Letter, SmallBlockSize, list_of, spell }

@@ -1,6 +1,6 @@
 // The publisher's web server and its mirrors, for the tests that run the whole command.
 import server/scenarios { FakeResponse, PeerRequest, Peers }
-import ./samples { list_of }
+import ../../samples { list_of }
 
 // A way to answer a range request.
 pub type Manner = honest | ignores_ranges | wrong_range | no_content_range | ends_early
