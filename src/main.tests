@@ -7,26 +7,33 @@ import sim
 import time
 import unix
 import server/scenarios {
-  CommandResult, Peers, check_all_or_nothing, peer_address, read_file, read_file_bytes, run_command,
-  set_peer, write_file, check_concurrent, start_command, wait, main_host, set_disk_fault,
-  FakeResponse,
+  CommandResult, FakeResponse, HostProcess, Peers, check_all_or_nothing, check_concurrent,
+  main_host, peer_address, read_file, read_file_bytes, run_command, set_disk_fault, set_peer,
+  start_command, wait, write_file,
 }
+import ./samples { Letter, SmallBlockSize, list_of, spell }
+import ./scenes/helpers/disk { Spelling, all_files, details_of, make_links, on_disk }
 import ./scenes/helpers/fake_servers { LengthManner, Manner, Servers, redirect, refusal }
 import ./scenes/helpers/model
+import ./scenes/helpers/office {
+  after_outage, edition, expect_refusal, kept_file, kept_line, kept_out, mirror, out_of_date,
+  publish, publish_with_outage, report, run_for, today, update_command, update_command_from,
+  update_with, visit_names, waiting_command, waiting_lines, with_dripping_publisher, with_office,
+  yesterday,
+}
 import ./scenes/helpers/raw_servers {
   Stall, raw_address, serve_broken_pages, serve_drips, serve_stalls, serve_unending,
 }
-import ./samples { Letter, SmallBlockSize, list_of, spell }
 
 with scenarios
 with Peers = Servers {}
 
 // `beside` is a server for the responses that a fake peer can't give.
-fn with_tool(beside: concurrent fn() = no_server, scene: fn()) {
+pub fn with_tool(beside: concurrent fn() = no_server, scene: fn()) {
   scenarios.run(main, autostart: false, beside: beside, scene)
 }
 
-fn no_server() {}
+pub fn no_server() {}
 
 // ## index
 
@@ -267,50 +274,6 @@ test "index succeeds only with the list of what FILE leads to, whenever and howe
 
 // ## update
 
-// In blocks of four, today's file has three that are new, and five that have moved.
-const yesterday = "aaaabbbbccccddddee"
-const today = "1111aaaa2222bbbbcccc3333ddddee"
-
-fn publish(file: [u8], block_size: BlockSize = 4) {
-  Peers.list = list_of(file, block_size).encode()
-  Peers.files["publisher"] = copy file
-}
-
-// Runs a scene in which the office has yesterday's file, and today's has been published.
-fn with_office(scene: fn()) {
-  with_tool(() => {
-    write_file("file", yesterday)
-    publish(today)
-    scene()
-  })
-}
-
-fn update_command(options: Str = "", file: Str = "file") -> Text {
-  "update {peer_address("publisher")}/file {file} {options}"
-}
-
-// The list is still the publisher's, but the ranges come from this server.
-fn update_command_from(server: Str, file: Str = "file") -> Text {
-  "update {server}/file {file} --list {peer_address("publisher")}/file.blocks"
-}
-
-fn update_with(options: Str) -> CommandResult { run_command(update_command(options)) }
-
-fn report(reused: Int, downloaded: Int, kept: Int = 0) -> Text {
-  "reused {reused} bytes, downloaded {downloaded} bytes\n"
-    + if kept > 0 {
-      "{kept} of the reused bytes were kept from an earlier update\n"
-    } else {
-      ""
-    }
-}
-
-fn expect_refusal(outcome: CommandResult, exit_code: Int, reason: Str) {
-  expect outcome.exit_code == exit_code and outcome.stdout == ""
-  expect outcome.stderr.contains(reason)
-  expect read_file("file") == yesterday
-}
-
 test "only the missing ranges are downloaded" {
   with_office(() => {
     expect update_with("--join-gap 3") == CommandResult { stdout: report(18, 12) }
@@ -334,14 +297,6 @@ test "a file that's up to date needs no download" {
     expect Peers.requests == []
     expect read_file("file") == today
   })
-}
-
-fn out_of_date(listed: Int, stated: Int) -> CommandResult {
-  CommandResult {
-    exit_code: 1,
-    stderr: "blockfetch: the list is out of date: "
-      + "it's for a file of {listed} bytes, and the publisher's has {stated}\n",
-  }
 }
 
 test "a publisher who forgot to index a longer file is noticed" {
@@ -491,11 +446,6 @@ test "update refuses a mirror with no scheme, a slash after FILE, and a folder i
 }
 
 // ## Mirrors
-
-fn mirror(name: Str, file: [u8]) -> Text {
-  Peers.files[name] = copy file
-  "--mirror {peer_address(name)}/file"
-}
 
 test "a mirror isn't asked while the publisher is good" {
   with_office(() => {
@@ -703,15 +653,6 @@ test "a cache that holds yesterday's file is passed by on the second try" {
   })
 }
 
-// Passes the scene a command whose publisher sends its list at once, and then a byte in 20 seconds.
-fn with_dripping_publisher(block_size: BlockSize, scene: fn(Text)) {
-  with_tool(beside: () => serve_drips(today, 20s), () => {
-    publish(today, block_size)
-    scene(update_command_from(raw_address))
-    expect read_file("file") == today
-  })
-}
-
 test "a server that takes over two minutes for a block is passed over" {
   with_dripping_publisher(7, command => {
     expect start_command("{command} {mirror("mirror", today)}").wait_for_exit(125s) == 0
@@ -829,23 +770,6 @@ test "an update succeeds just when each block is good somewhere" (damage: [Damag
 }
 
 // ## Busy servers
-
-fn waiting_lines(seconds: [Int]) -> Text {
-  seconds.map(count => "blockfetch: the server is busy, waiting {count} s\n").join("")
-}
-
-// Runs a command that should take this long, to within a second.
-fn run_for(duration: Duration, command: Str) -> CommandResult {
-  began = Clock.monotonic()
-  process = start_command(command)
-  exit_code = process.wait_for_exit(duration + 1s) else panic("it's still running")
-  expect Clock.monotonic() - began >= duration
-  CommandResult { exit_code, stdout: process.stdout(), stderr: process.stderr() }
-}
-
-fn waiting_command(options: Str = "") -> Text { update_command("--wait-if-busy {options}") }
-
-fn visit_names() -> List<Text> { Peers.visits.map(visit => visit.name) }
 
 test "an hour's maintenance is waited for, in seconds or until a date" {
   with_office(() => {
@@ -1366,11 +1290,6 @@ test "only the publisher's own fresh length makes a list out of date" (
 
 // ## Overlapping updates
 
-const kept_out = CommandResult {
-  exit_code: 3,
-  stderr: "blockfetch: the file is already being updated\n",
-}
-
 test "an update that's waiting for a range can't undo a newer one" {
   tomorrow = today.replace("1111", "5555")
   with_dripping_publisher(5, command => {
@@ -1380,25 +1299,6 @@ test "an update that's waiting for a range can't undo a newer one" {
     expect update_with("") == kept_out
     expect read_file("file") is none
     expect first.wait_for_exit(10m) == 0
-  })
-}
-
-table Spelling | path: Str {
-  plain        | "file"
-  dotted       | "./file"
-  absolute     | "/here/file"
-  roundabout   | "folder/..//file"
-  link         | "folder/link"
-  link_to_link | "link"
-  folder_link  | "same_folder/file"
-}
-
-fn make_links() {
-  on_disk(() => {
-    io.make_folders("folder")
-    file_details.make_symlink("../file", "folder/link")
-    file_details.make_symlink("folder/link", "link")
-    file_details.make_symlink(".", "same_folder")
   })
 }
 
@@ -1480,44 +1380,6 @@ test "different files in one folder are updated together" {
 }
 
 // ## Keeping
-
-const kept_file = "file.blockfetch-kept"
-const edition = "AAAACCCCDDDDBBBBEEEE"
-
-fn kept_line(size: Int) -> Text {
-  if size == 0 {
-    ""
-  } else {
-    "blockfetch: kept {size} downloaded bytes for the next update\n"
-  }
-}
-
-// Publishes a file, of which nobody serves the blocks that have the letter E.
-fn publish_with_outage(file: Str) {
-  publish(file)
-  Peers.files["publisher"] = concat([file.replace("E", "?")])
-}
-
-// Runs a scene in which an update has failed after downloading CCCC and DDDD.
-fn after_outage(scene: fn()) {
-  with_tool(() => {
-    write_file("file", "AAAABBBB")
-    publish_with_outage(edition)
-    outcome = update_with("--join-gap 0")
-    expect outcome.exit_code == 1 and outcome.stdout == ""
-    expect outcome.stderr.ends_with("no server has a good block at byte 16\n" + kept_line(8))
-    expect read_file("file") == "AAAABBBB" and read_file(kept_file) == "CCCCDDDD"
-    Peers.requests = []
-    scene()
-  })
-}
-
-// Reads or changes the simulated disk.
-fn on_disk<R>(work: fn() -> R fails io.Error) -> R {
-  main_host().run_function(() => work() catch e { panic("the disk failed: {e}") })
-}
-
-fn details_of(path: Path) -> unix.Metadata? { on_disk(() => file_details.metadata(path, false)) }
 
 test "a failed update keeps its good blocks, and a successful one leaves nothing" {
   after_outage(() => {
@@ -1929,25 +1791,6 @@ test "--no-resume discards nothing if the command is refused" {
 
 // ## Other files
 
-// Everything on the disk, with its mode, owner and contents.
-fn all_files() -> Map<Text, Text> {
-  on_disk(() => {
-    var files = Map<Text, Text>()
-    for entry in io.walk("/here", _ => true) {
-      details = (file_details.metadata(entry.path, false) catch _ { none }) else continue
-      contents = if details.kind is :file {
-        io.read_text(entry.path) catch _ { "?" }
-      } else {
-        ""
-      }
-
-      files[entry.name] = "{details.mode} {details.user} {contents}"
-    }
-
-    files
-  })
-}
-
 test "an update changes only the file and its own files, however it's named" {
   with_office(() => {
     make_links()
@@ -1971,7 +1814,7 @@ test "an update changes only the file and its own files, however it's named" {
 // ## Moves
 
 // Starts an update to today's file, whose list or first range comes after 20 seconds.
-fn start_held_update(path: Str, waits_for_list: Bool) -> scenarios.HostProcess {
+fn start_held_update(path: Str, waits_for_list: Bool) -> HostProcess {
   Peers.files["held"] = copy today.bytes
   if waits_for_list {
     list_answer = FakeResponse { body: list_of(today, 4).encode(), delay_ms: 20_000 }
