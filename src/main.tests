@@ -3,16 +3,16 @@ import codec
 import file_details
 import io
 import sha256
-import sim
 import time
 import unix
 import server/scenarios {
-  CommandResult, FakeResponse, HostProcess, Peers, check_all_or_nothing, check_concurrent,
-  main_host, peer_address, read_file, read_file_bytes, run_command, set_disk_fault, set_peer,
-  start_command, wait, write_file,
+  CommandResult, FakeResponse, Peers, check_all_or_nothing, check_concurrent, main_host,
+  peer_address, read_file, read_file_bytes, run_command, set_disk_fault, set_peer, start_command,
+  wait, write_file,
 }
 import ./samples { Letter, SmallBlockSize, list_of, spell }
 import ./scenes/helpers/disk { Spelling, all_files, details_of, make_links, on_disk }
+import ./scenes/helpers/disturbances { Move, prepare_moves, run_with_change, start_held_update }
 import ./scenes/helpers/fake_servers { LengthManner, Manner, Servers, redirect, refusal }
 import ./scenes/helpers/model
 import ./scenes/helpers/office {
@@ -34,243 +34,6 @@ pub fn with_tool(beside: concurrent fn() = no_server, scene: fn()) {
 }
 
 pub fn no_server() {}
-
-// ## index
-
-test "index lists every block" (file: List<u8>, block_size: SmallBlockSize) {
-  with_tool(() => {
-    write_file("file", file)
-    expect run_command("index file list --block-size {block_size}") == CommandResult {}
-    expect read_file("list") == list_of(file, block_size).encode()
-  })
-}
-
-test "index chooses a block size" {
-  with_tool(() => {
-    write_file("file", "x".repeat(5000))
-    expect run_command("index file list") == CommandResult {}
-    expect read_file("list") == list_of("x".repeat(5000), 4096).encode()
-  })
-}
-
-test "index refuses what it can't do" {
-  with_tool(() => {
-    write_file("file", "x".repeat(block_list.max_blocks + 1))
-    expect run_command("index file ./file")
-      == CommandResult { exit_code: 2, stderr: "blockfetch: the list would overwrite the file\n" }
-    expect run_command("index file list --block-size 1") == CommandResult {
-      exit_code: 2,
-      stderr: "blockfetch: too many blocks, so choose a larger --block-size\n",
-    }
-
-    expect run_command("index file list --block-size 0").exit_code == 2
-    expect run_command("index gone list")
-      == CommandResult { exit_code: 3, stderr: "blockfetch: \"gone\": no such file or folder\n" }
-    expect read_file("list") is none
-  })
-}
-
-const prices = "id,price\n1,10\n2,25\n"
-const not_overwritten = "blockfetch: won't overwrite a file that isn't a block list\n"
-
-test "index with its operands swapped leaves the data file" {
-  with_tool(() => {
-    write_file("prices.csv", prices)
-    write_file("prices.blocks", list_of(prices, 4096).encode())
-    expect run_command("index prices.blocks prices.csv")
-      == CommandResult { exit_code: 2, stderr: not_overwritten }
-    expect read_file("prices.csv") == prices
-
-    expect run_command("index prices.csv prices.blocks --block-size 8") == CommandResult {}
-    expect read_file("prices.blocks") == list_of(prices, 8).encode()
-  })
-}
-
-test "index doesn't overwrite a list with that list's own" {
-  with_tool(() => {
-    list = list_of(prices, 4096).encode()
-    write_file("prices.blocks", list)
-    expect run_command("index prices.blocks ./prices.blocks")
-      == CommandResult { exit_code: 2, stderr: "blockfetch: the list would overwrite the file\n" }
-    expect read_file("prices.blocks") == list
-  })
-}
-
-// Indexes a file to a place that holds these bytes. Returns whether they were replaced.
-fn index_over(contents: [u8]) -> Bool {
-  write_file("prices.csv", prices)
-  write_file("list", contents)
-  outcome = run_command("index prices.csv list")
-  if outcome == CommandResult {} {
-    expect read_file("list") == list_of(prices, 4096).encode()
-    return true
-  }
-
-  expect outcome == CommandResult { exit_code: 2, stderr: not_overwritten }
-  expect read_file_bytes("list") == contents
-  false
-}
-
-test "an empty file or a damaged list is replaced, and a near miss isn't" {
-  with_tool(() => {
-    for contents in ["", "blockfetch 1", "blockfetch 1\nleng", "blockfetch 1\r\nlength 19\r\n"] {
-      expect index_over(contents)
-    }
-
-    for contents in ["blockfetch 10 is the name of this shelf\n", "\nblockfetch 1\n", "block"] {
-      expect not index_over(contents)
-    }
-  })
-}
-
-type Fragment = heading | cut_heading(size: u8) | lf | cr | other(bytes: List<u8>)
-
-test "index replaces a file just if it's empty or its first line is a list's" (
-  fragments: List<Fragment>,
-) {
-  var contents = List<u8>()
-  for fragment in fragments {
-    match fragment {
-      :heading => contents.extend("blockfetch 1")
-      :cut_heading(size) => contents.extend("blockfetch 1".first_bytes(Int(size) % 12))
-      :lf => contents.push('\n')
-      :cr => contents.push('\r')
-      :other(bytes) => contents.extend(bytes)
-    }
-  }
-
-  is_list = contents.utf8_lossy().lines().first() == "blockfetch 1"
-  with_tool(() => {
-    expect index_over(contents) == (contents.is_empty() or is_list)
-  })
-}
-
-test "whatever fails, the list is the old one or the new one" {
-  with_tool(() => {
-    write_file("file", "abcde")
-    write_file("list", list_of("old", 2).encode())
-    check_all_or_nothing("index file list --block-size 2")
-  })
-}
-
-test "index doesn't write yesterday's list over today's" {
-  with_tool(() => {
-    write_file("file", yesterday)
-    write_file("next", yesterday.replace("a", "z"))
-    todays_list = list_of(yesterday.replace("a", "z"), 1).encode()
-
-    // It reads a block at a time, so it's then halfway through the file.
-    (outcome, _) = sim.pause_at_file_operation(
-      15,
-      1m,
-      () => run_command("index file list --block-size 1"),
-      _ => {
-        on_disk(() => io.rename("next", "file"))
-        write_file("list", todays_list)
-      },
-    )
-
-    expect outcome.exit_code == 3 and read_file("list") == todays_list
-  })
-}
-
-// A way for the path `file` to stop leading to cur/f. It then leads to `leads_to`, which is mostly
-// what was next/f, and the place that cur/f had is called `first_place`.
-table Move          | file: Literal   | leads_to: Str | first_place: Str {
-  renamed_over      | "cur/f"         | "cur/f"       | "cur/f"
-  renamed_away      | "cur/f"         | "cur/f"       | "cur/f"
-  made_a_link       | "cur/f"         | "next/f"      | "cur/f"
-  folder_rotated    | "cur/f"         | "cur/f"       | "prev/f"
-  links_rotated     | "cur/alias"     | "cur/alias"   | "prev/f"
-  link_moved        | "link"          | "next/f"      | "cur/f"
-  folder_link_moved | "folder_link/f" | "next/f"      | "cur/f"
-}
-
-fn prepare_moves() {
-  on_disk(() => {
-    for folder in ["cur", "next"] { io.make_folders("./{folder}") }
-    file_details.make_symlink("f", "cur/alias")
-    file_details.make_symlink("cur/f", "link")
-    file_details.make_symlink("cur", "folder_link")
-  })
-}
-
-fn Move.make(self) {
-  on_disk(() => match self {
-    :renamed_over => io.rename("next/f", "cur/f")
-    :renamed_away => io.rename("cur/f", "cur/g")
-    :made_a_link => {
-      io.rename("cur/f", "cur/g")
-      file_details.make_symlink("../next/f", "cur/f")
-    }
-    :folder_rotated | :links_rotated => {
-      io.rename("cur", "prev")
-      io.rename("next", "cur")
-    }
-    :link_moved => {
-      io.remove("link")
-      file_details.make_symlink("next/f", "link")
-    }
-    :folder_link_moved => {
-      io.remove("folder_link")
-      file_details.make_symlink("next", "folder_link")
-    }
-  })
-}
-
-// `earlier` and `files` are everything on the disk just before and after the change, and
-// `had_asked` is whether the list had been asked for by then.
-data Disturbed {
-  outcome: CommandResult,
-  earlier: Map<Text, Text>,
-  files: Map<Text, Text>,
-  had_asked: Bool,
-}
-
-// Runs a command, and makes a change just before one of its file operations. The test is run for
-// each of them. Returns none if the command ended first.
-fn run_with_change(command: Str, most_operations: Int, change: concurrent fn()) -> Disturbed? {
-  operation = each(1..=most_operations)
-  (outcome, seen) = sim.pause_at_file_operation(
-    operation,
-    1m,
-    () => run_command(command),
-    _ => {
-      earlier = all_files()
-      change()
-      (earlier, all_files(), not Peers.visits.is_empty())
-    },
-  )
-
-  if operation == most_operations { expect seen is none }  // So no operation is left out.
-  (earlier, files, had_asked) = try seen
-  Disturbed { outcome, earlier, files, had_asked }
-}
-
-// Whether some file, such as an unfinished copy, already had all of these contents.
-fn Disturbed.had_written(self, contents: Str) -> Bool {
-  @earlier.any((_, found) => found.ends_with(contents))
-}
-
-test "index succeeds only with the list of what FILE leads to, whenever and however that changes" {
-  move = each(Move.all.map(way => some(way)) + [none])
-  file: Path = "{move?.file else "cur/f"}"
-  with_tool(() => {
-    prepare_moves()
-    write_file("cur/f", "abcde")
-    write_file("next/f", "abXde")
-    write_file("list", list_of("old", 2).encode())
-    run = run_with_change("index {file} list --block-size 2", 50, () => {
-      if move is some(way) { way.make() } else { write_file("cur/f", "changed in place") }
-    }) else return
-
-    if run.outcome.exit_code != 0 {
-      expect run.outcome.exit_code == 3 and read_file("list") == list_of("old", 2).encode()
-    } else if not run.had_written(list_of("abcde", 2).encode()) {
-      expect read_file("list") == list_of(on_disk(() => io.read(file)), 2).encode()
-    }
-  })
-}
 
 // ## update
 
@@ -1813,24 +1576,6 @@ test "an update changes only the file and its own files, however it's named" {
 
 // ## Moves
 
-// Starts an update to today's file, whose list or first range comes after 20 seconds.
-fn start_held_update(path: Str, waits_for_list: Bool) -> HostProcess {
-  Peers.files["held"] = copy today.bytes
-  if waits_for_list {
-    list_answer = FakeResponse { body: list_of(today, 4).encode(), delay_ms: 20_000 }
-    Peers.scripted["publisher list"] = [list_answer]
-  } else {
-    for span in ["0-23", "0-29"] {
-      Peers.scripted["held {span}"] = [FakeResponse { body: today, delay_ms: 20_000 }]
-    }
-  }
-
-  publish(today)
-  process = start_command(update_command_from(peer_address("held"), path))
-  wait(5s)
-  process
-}
-
 test "moving a folder or a link doesn't take a file back an edition" {
   move = each(Move.folder_rotated, :link_moved)
   tomorrow = today.replace("1111", "5555")
@@ -1872,14 +1617,6 @@ test "a file that takes FILE's name is left alone, and so is what's kept for it"
     expect process.stderr() == "blockfetch: the file was moved or replaced during the update\n"
     expect all_files() == before
   })
-}
-
-// The names that were made, changed or removed after the change, but for a removed unfinished copy.
-fn Disturbed.changed_since(self) -> List<Text> {
-  now = all_files()
-  (now.keys() + @files.keys().filter(name => not name.contains("/."))).filter(
-    name => now.get(name) != @files.get(name)
-  )
 }
 
 fn belongs_to(name: Str, file: Str) -> Bool {
