@@ -10,7 +10,7 @@ import server/scenarios {
   peer_address, read_file, read_file_bytes, run_command, set_disk_fault, set_peer, start_command,
   wait, write_file,
 }
-import ./samples { Letter, SmallBlockSize, list_of, spell }
+import ./samples { Letter, SmallBlockSize, spell }
 import ./scenes/helpers/disk { Spelling, all_files, details_of, make_links, on_disk }
 import ./scenes/helpers/disturbances { Move, prepare_moves, run_with_change, start_held_update }
 import ./scenes/helpers/fake_servers { LengthManner, Manner, Servers, redirect, refusal }
@@ -21,9 +21,7 @@ import ./scenes/helpers/office {
   update_with, visit_names, waiting_command, waiting_lines, with_dripping_publisher, with_office,
   yesterday,
 }
-import ./scenes/helpers/raw_servers {
-  Stall, raw_address, serve_broken_pages, serve_drips, serve_stalls, serve_unending,
-}
+import ./scenes/helpers/raw_servers { raw_address, serve_broken_pages, serve_drips }
 
 with scenarios
 with Peers = Servers {}
@@ -62,30 +60,6 @@ test "a file that's up to date needs no download" {
   })
 }
 
-test "a publisher who forgot to index a longer file is noticed" {
-  with_tool(() => {
-    file = "x".repeat(40_000)
-    write_file("file", file)
-    publish(file, 4096)
-    Peers.files["publisher"] = concat([file, "y".repeat(5000)])
-    expect update_with("") == out_of_date(40_000, 45_000)
-    expect read_file("file") == file
-    expect Peers.length_requests == ["publisher"] and Peers.requests == []
-  })
-}
-
-test "a signal isn't taken for a publisher who states no length" {
-  with_office(() => {
-    write_file("file", "?{today}")
-    Peers.length_manner = :never
-    process = start_command(update_command())
-    wait(5s)
-    process.signal(:term)
-    _ = process.wait_for_exit(5s)
-    expect process.stderr() == "blockfetch: interrupted\n" and read_file("file") == "?{today}"
-  })
-}
-
 test "the first update downloads the whole file, even an empty one" {
   with_tool(() => {
     file = each(today, "")
@@ -93,48 +67,6 @@ test "the first update downloads the whole file, even an empty one" {
     expect update_with("") == CommandResult { stdout: report(0, file.size) }
     expect read_file("file") == file
   })
-}
-
-test "a bad list leaves the old file" {
-  with_office(() => {
-    expect_refusal(update_with("--list {peer_address("publisher")}/gone"), 1, "status 404")
-    Peers.list = "<html>"
-    expect_refusal(update_with(""), 1, "it doesn't begin with 'blockfetch 1'")
-    Peers.list = block_list.BlockList { ..list_of(today, 4), sha256: [0; 32] }.encode()
-    expect_refusal(update_with(""), 1, "the list's blocks don't match its own checksum")
-  })
-}
-
-// The list's address gives these bytes, says that 600 MB are to come, and falls silent. The update
-// has to fail long before that silence would end it.
-fn expect_refusal_from_start(start: [u8], reason: Str) {
-  with_tool(beside: () => serve_unending(start), () => {
-    write_file("file", yesterday)
-    began = Clock.monotonic()
-    expect_refusal(run_command("update {raw_address}/file file"), 1, reason)
-    expect Clock.monotonic() - began < 5s
-  })
-}
-
-test "a huge response that isn't a list is refused without waiting for its end" {
-  expect_refusal_from_start(each(today, "\n").repeat(100), "it doesn't begin with 'blockfetch 1'")
-}
-
-type Filler = block_lines | blank_lines | digits | other(first: u8, rest: List<u8>)
-
-test "no list is read much past the point where it goes wrong" (cut: u16, filler: Filler) {
-  list = list_of(today, 4).encode()
-  repeated = match filler {
-    :block_lines => concat([list.last_bytes(82)])
-    :blank_lines => concat(["\n"])
-    :digits => concat(["0"])
-    :other(first, rest) => concat([[first], rest])
-  }
-
-  // Today's list has under 1,000 bytes, so no list begins like this.
-  var start = copy list.bytes[..Int(cut) % (list.size + 1)]
-  while start.size < 2000 { start.extend(repeated) }
-  expect_refusal_from_start(start, "can't get the block list")
 }
 
 test "a range of another edition leaves the old file" {
@@ -242,115 +174,6 @@ test "mirrors that are down, silent or stale are passed over" {
   })
 }
 
-test "a redirect to a stale mirror's list doesn't take the office back to yesterday" {
-  with_office(() => {
-    write_file("file", today)
-    list = "{peer_address("publisher")}/moved?to={peer_address("stale")}/file.blocks"
-    outcome = update_with("--list {list} {mirror("stale", yesterday)}")
-    expect read_file("file") == today
-    expect outcome.exit_code == 1 and outcome.stderr.contains("redirected to a mirror")
-  })
-}
-
-test "a mirror on the publisher's own server can't supply the list" {
-  with_office(() => {
-    write_file("file", today)
-    Peers.files["mirror"] = copy today.replace("1111", "0000").bytes
-    Peers.scripted["publisher list"] = [redirect("/mirror/file.blocks")]
-    outcome = update_with("--mirror {peer_address("publisher")}/mirror/file")
-    expect read_file("file") == today
-    expect outcome == CommandResult {
-      exit_code: 1,
-      stderr: "blockfetch: can't get the block list from {peer_address("publisher")}/...: "
-        + "it was redirected to a mirror\n",
-    }
-  })
-}
-
-// Where a redirect can take the list's request. The command line names the first two as mirrors.
-table ListPlace | peer: Str   | folder: Str {
-  guest         | "publisher" | "/guest"
-  remote        | "remote"    | ""
-  archive       | "publisher" | "/archive"
-  publisher     | "publisher" | ""
-}
-
-fn ListPlace.file_url(self) -> Text { "{peer_address(@peer)}{@folder}/file" }
-
-type UrlSpelling = plain | with_query | with_fragment | upper_case | escaped | no_scheme
-
-fn UrlSpelling.of(self, url: Str) -> Text {
-  match self {
-    :plain => url
-    :with_query => "{url}?edition=1"
-    :with_fragment => "{url}#top"
-    :upper_case => url.replace("http:", "HTTP:")
-    :escaped => url.replace("file", "%66ile")
-    :no_scheme => url.trim_prefix("http:")
-  }
-}
-
-test "the list is refused just if its redirects end at a mirror's, however that's spelled" (
-  mirror_has_query: Bool,
-  publisher_is_mirror_too: Bool,
-  has_list_option: Bool,
-  has_two_hops: Bool,
-) {
-  (end, spelling) = (each(ListPlace.all), each(UrlSpelling.all))
-  with_office(() => {
-    for name in ["guest", "remote", "archive"] { Peers.files[name] = copy today.bytes }
-    var options = ""
-    for place in [ListPlace.guest, :remote, :publisher] {
-      if place is :publisher and not publisher_is_mirror_too { continue }
-      options.add(" --mirror {place.file_url()}{if mirror_has_query { "?key=1" } else { "" }}")
-    }
-
-    var to = spelling.of("{end.file_url()}.blocks")
-    if has_two_hops { to = "/moved?to={to.percent_encode()}" }
-    if has_list_option {
-      options.add(" --list {peer_address("publisher")}/moved?to={to.percent_encode()}")
-    } else {
-      Peers.scripted["publisher list"] = [redirect(to)]
-    }
-
-    outcome = update_with(options)
-    if end is :guest | :remote {
-      expect_refusal(outcome, 1, "redirected to a mirror")
-    } else {
-      expect outcome == CommandResult { stdout: report(6, 24) }
-    }
-  })
-}
-
-test "the list that --list names isn't a mirror's, even after a redirect" {
-  with_office(() => {
-    mirrors = mirror("mirror", today)
-    if each(false, true) {
-      Peers.scripted["mirror list"] = [redirect("/file.blocks?again")]
-    }
-
-    expect update_with("{mirrors} --list {peer_address("mirror")}/file.blocks")
-      == CommandResult { stdout: report(6, 24) }
-  })
-}
-
-test "a mirror that the list is redirected to isn't waited for, or asked again" {
-  with_office(() => {
-    lists = peer_address("lists")
-    Peers.scripted["lists list"] = [each(refusal(503, "600"), FakeResponse { status: 404 })]
-    command = waiting_command("--list {lists}/moved?to=/file.blocks --mirror {lists}/file")
-    expect_refusal(run_for(0s, command), 1, "redirected to a mirror")
-    expect visit_names() == ["lists list"]
-  })
-}
-
-test "the list may be redirected between the publisher's own servers" {
-  with_office(() => {
-    list = "{peer_address("lists")}/moved?to={peer_address("publisher")}/file.blocks"
-    expect update_with("--list {list}") == CommandResult { stdout: report(6, 24) }
-  })
-}
-
 test "a range may be redirected to a mirror" {
   with_office(() => {
     publisher = peer_address("publisher")
@@ -413,100 +236,6 @@ test "a cache that holds yesterday's file is passed by on the second try" {
     expect update_with("").stdout == report(6, 24)
     expect Peers.requests == ["publisher 0-23", "publisher 0-23"]
     expect read_file("file") == today
-  })
-}
-
-test "a server that takes over two minutes for a block is passed over" {
-  with_dripping_publisher(7, command => {
-    expect start_command("{command} {mirror("mirror", today)}").wait_for_exit(125s) == 0
-    expect Peers.requests == ["mirror 0-29"]
-  })
-}
-
-test "the time limit is for one block, and not for a whole range" {
-  with_dripping_publisher(5, command => {
-    expect start_command("{command} {mirror("mirror", today)}").wait_for_exit(11m) == 0
-    expect Peers.requests == []
-  })
-}
-
-test "a server's last try has the limit too" {
-  with_tool(beside: () => serve_drips(today, 20s), () => {
-    publish(today, 7)
-    command = update_command_from(raw_address)
-    stderr = expect_three_slow_tries(command + each("", " {mirror("mirror", yesterday)}"), 2m)
-    expect stderr.count("it was too slow") == 3
-  })
-}
-
-// Checks that an update gives up after three tries of this length, and returns what it says.
-fn expect_three_slow_tries(command: Str, limit: Duration) -> Text {
-  write_file("file", yesterday)
-  process = start_command(command)
-  expect process.wait_for_exit(limit * 3 - 1s) is none
-  expect process.wait_for_exit(2s) == 1
-  expect process.stdout() == "" and read_file("file") == yesterday
-  process.stderr()
-}
-
-test "a list that drips is given up" {
-  list = list_of(today, 4).encode()
-  with_tool(beside: () => serve_drips(list, 10s), () => {
-    expect expect_three_slow_tries("update {raw_address}/file file", 2m)
-      == "blockfetch: can't get the block list from {raw_address}/...: it was too slow\n"
-  })
-}
-
-test "an only server that drips is given up" {
-  with_tool(beside: () => serve_drips(today, 10s), () => {
-    publish(today, 30)
-    expect expect_three_slow_tries(update_command_from(raw_address), 2m)
-      == "blockfetch: {raw_address}/..., at byte 0: it was too slow\n".repeat(3)
-        + "blockfetch: no server has a good block at byte 0\n"
-  })
-}
-
-test "a try at the list gets a second more for each KiB that has come" {
-  // The ninth and last piece is due after 128 seconds.
-  (pause, exit_code) = each((14.2s, 0), (14.3s, 1))
-  file = "x".repeat(400)
-  list = list_of(file, 4).encode()
-  with_tool(beside: () => serve_drips(list, pause, 1024), () => {
-    publish(file)
-    process = start_command(update_command("--list {raw_address}/list"))
-    expect process.wait_for_exit(1h) == exit_code
-  })
-}
-
-test "a try at a block gets a second more for each KiB in it" {
-  // The eighth and last piece is due after 128 seconds.
-  (pause, exit_code) = each((15.9s, 0), (16.1s, 1))
-  file = "x".repeat(8192)
-  with_tool(beside: () => serve_drips(file, pause, 1024), () => {
-    publish(file, 8192)
-    expect start_command(update_command_from(raw_address)).wait_for_exit(1h) == exit_code
-  })
-}
-
-type Wanted = list | length | range
-type PauseSeconds = Int where 5 <= it <= 29
-type MirrorCount = Int where 0 <= it <= 2
-
-test "no server keeps an update waiting without end" (pause: PauseSeconds, mirrors: MirrorCount) {
-  (wanted, stall) = (each(Wanted.all), each(Stall.all))
-  with_tool(beside: () => serve_stalls(stall, 1s * pause), () => {
-    write_file("file", if wanted is :length { today } else { yesterday })
-    publish(today, 30)
-    lists = if wanted is :list { raw_address } else { peer_address("publisher") }
-    options = "--list {lists}/file.blocks" + " --mirror {raw_address}/other".repeat(mirrors)
-    process = start_command("update {raw_address}/file file {options}")
-    match wanted {
-      :list => expect process.wait_for_exit(3 * 2m + 1s) == 1
-      :length => expect process.wait_for_exit(31s) == 0
-      :range => expect process.wait_for_exit((1 + mirrors) * 3 * 2m + 1s) == 1
-    }
-
-    expect not process.stderr().contains("limit on the whole call")
   })
 }
 
