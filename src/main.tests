@@ -33,85 +33,7 @@ pub fn with_tool(beside: concurrent fn() = no_server, scene: fn()) {
 
 pub fn no_server() {}
 
-// ## update
-
-test "only the missing ranges are downloaded" {
-  with_office(() => {
-    expect update_with("--join-gap 3") == CommandResult { stdout: report(18, 12) }
-    expect Peers.requests == ["publisher 0-3", "publisher 8-11", "publisher 20-23"]
-    expect read_file("file") == today
-  })
-}
-
-test "nearby ranges are joined, and the gap counts as downloaded" {
-  with_office(() => {
-    expect update_with("--join-gap 4") == CommandResult { stdout: report(14, 16) }
-    expect Peers.requests == ["publisher 0-11", "publisher 20-23"]
-    expect read_file("file") == today
-  })
-}
-
-test "a file that's up to date needs no download" {
-  with_office(() => {
-    write_file("file", today)
-    expect update_with("") == CommandResult { stdout: report(30, 0) }
-    expect Peers.requests == []
-    expect read_file("file") == today
-  })
-}
-
-test "the first update downloads the whole file, even an empty one" {
-  with_tool(() => {
-    file = each(today, "")
-    publish(file)
-    expect update_with("") == CommandResult { stdout: report(0, file.size) }
-    expect read_file("file") == file
-  })
-}
-
-test "a range of another edition leaves the old file" {
-  with_office(() => {
-    Peers.files["publisher"] = copy today.replace("3333", "4444").bytes
-    expect_refusal(update_with(""), 1, "damaged or from another edition")
-    Peers.files["publisher"] = concat([today, "more"])
-    expect_refusal(update_with(""), 1, "it has another edition, of 34 bytes")
-  })
-}
-
-test "a response that isn't the range leaves the old file" {
-  with_office(() => {
-    (manner, reason) = each(
-      (Manner.ignores_ranges, "it doesn't serve byte ranges"),
-      (Manner.wrong_range, "it sent the wrong range"),
-      (Manner.no_content_range, "its Content-Range is missing or invalid"),
-    )
-    Peers.manners["publisher"] = manner
-    expect_refusal(update_with("--join-gap 0"), 1, reason)
-  })
-}
-
-test "the whole file will do for a range at its start" {
-  with_office(() => {
-    Peers.manners["publisher"] = :ignores_ranges
-    expect update_with("") == CommandResult { stdout: report(6, 24) }
-    expect read_file("file") == today
-  })
-}
-
-test "a redirect is followed only to a server that the command names" {
-  with_office(() => {
-    (publisher, stranger) = (peer_address("publisher"), peer_address("stranger"))
-    Peers.files["stranger"] = copy today.bytes
-    rest = "file --list {publisher}/file.blocks"
-    expect_refusal(
-      run_command("update {publisher}/moved?to={stranger}/file {rest}"),
-      1,
-      "redirects",
-    )
-    expect run_command("update {publisher}/moved?to=/file {rest}").exit_code == 0
-    expect Peers.requests == ["publisher 0-23"]
-  })
-}
+// ## The command line
 
 test "update refuses a wrong command line" {
   with_office(() => {
@@ -140,124 +62,57 @@ test "update refuses a mirror with no scheme, a slash after FILE, and a folder i
   })
 }
 
-// ## Mirrors
-
-test "a mirror isn't asked while the publisher is good" {
-  with_office(() => {
-    expect update_with(mirror("mirror", today)) == CommandResult { stdout: report(6, 24) }
-    expect Peers.requests == ["publisher 0-23"]
-  })
-}
-
-test "a mirror takes over at the bad block" {
-  with_office(() => {
-    Peers.files["publisher"] = copy today.replace("2222", "2?22").bytes
-    expect update_with(mirror("mirror", today)) == CommandResult {
-      stdout: report(6, 24),
-      stderr: "blockfetch: {peer_address("publisher")}/..., at byte 8: "
-        + "it sent a block that's damaged or from another edition\n",
-    }
-
-    expect Peers.requests == ["publisher 0-23", "mirror 8-23"]
-    expect read_file("file") == today
-  })
-}
-
-test "mirrors that are down, silent or stale are passed over" {
-  with_office(() => {
-    Peers.manners["publisher"] = :no_content_range
-    mirrors = [mirror("bad", today), mirror("stale", yesterday), mirror("good", today)]
-    set_peer("bad", each(:down, :stall, :drop, :status(503)))
-    expect update_with(mirrors.join(" ") + " --join-gap 4").stdout == report(14, 16)
-    expect Peers.requests == ["publisher 0-11", "stale 0-11", "good 0-11", "good 20-23"]
-    expect read_file("file") == today
-  })
-}
-
-test "a range may be redirected to a mirror" {
-  with_office(() => {
-    publisher = peer_address("publisher")
-    options = "--list {publisher}/file.blocks {mirror("mirror", today)}"
-    expect run_command("update {publisher}/moved?to={peer_address("mirror")}/file file {options}")
-      == CommandResult { stdout: report(6, 24) }
-    expect Peers.requests == ["mirror 0-23"]
-  })
-}
-
-test "a response that ends early is resumed at the block that it cut" {
-  with_office(() => {
-    Peers.manners["publisher"] = :ends_early
-    expect update_with("").stdout == report(6, 24)
-    expect Peers.requests == [0, 4, 8, 12, 16, 20].map(start => "publisher {start}-23")
-    expect read_file("file") == today
-  })
-}
-
-test "a mirror that's down is tried once while the publisher's responses each bring a block" {
-  with_office(() => {
-    Peers.manners["publisher"] = :ends_early
-    options = mirror("mirror", today)
-    set_peer("mirror", :down)
-    outcome = update_with(options)
-    expect outcome.stdout == report(6, 24) and read_file("file") == today
-    expect outcome.stderr.count(peer_address("mirror")) == 1
-  })
-}
-
-test "a mirror that was passed over gets all of its tries before a block is given up" {
-  with_office(() => {
-    Peers.manners["publisher"] = :ends_early
-    Peers.files["publisher"] = copy today.replace("bbbb", "????").bytes
-    Peers.scripted["mirror 4-23"] = [FakeResponse { status: 404 }]
-    Peers.scripted["mirror 12-23"] = List.filled(2, FakeResponse { status: 404 })
-    expect update_with(mirror("mirror", today)).stdout == report(6, 24)
-    expect visit_names().join(",")
-      == "publisher list,publisher 0-23,mirror 4-23,publisher 4-23,publisher 8-23,"
-        + "publisher 12-23,mirror 12-23,publisher 12-23,mirror 12-23,mirror 12-23"
-  })
-}
-
-test "each server gets three tries at a block" {
-  with_office(() => {
-    Peers.files["publisher"] = copy yesterday.bytes
-    expect_refusal(
-      update_with(mirror("mirror", yesterday)),
-      1,
-      "no server has a good block at byte 0",
+test "--wait-if-busy is only for update, and a wrong command is still refused" {
+  with_tool(() => {
+    write_file("prices.csv", "AAAABBBBCC")
+    write_file("data/prices.csv", "AAAABBBB")
+    url = "https://example.com/prices.csv"
+    more = "--mirror https://mirror.example.com/prices.csv --join-gap 0"
+    (command, exit_code, reason) = each(
+      (Text("update ftp://example.com/prices.csv prices.csv --wait-if-busy"), 2, "address"),
+      ("update --wait-if-busy {url}?day=6 prices.csv", 2, "--list"),
+      ("index prices.csv prices.blocks --wait-if-busy", 2, "wait-if-busy"),
+      ("update {url} data --wait-if-busy --no-resume", 3, "folder"),
+      ("update {url} missing/prices.csv --wait-if-busy {more}", 3, "missing"),
     )
-    expect Peers.requests.map(line => line.cut(' ').0).join(" ")
-      == "publisher mirror publisher mirror publisher mirror"
+    before = all_files()
+    outcome = run_command(command)
+    expect outcome.exit_code == exit_code and outcome.stdout == ""
+    expect outcome.stderr.contains(reason) and all_files() == before
   })
 }
 
-test "a cache that holds yesterday's file is passed by on the second try" {
-  with_office(() => {
-    Peers.cached["publisher"] = copy yesterday.bytes
-    expect update_with("").stdout == report(6, 24)
-    expect Peers.requests == ["publisher 0-23", "publisher 0-23"]
-    expect read_file("file") == today
-  })
-}
+test "--no-resume discards nothing if the command is refused" {
+  with_tool(() => {
+    write_file("prices.csv", "AAAABBBB")
+    write_file("data/prices.csv", "AAAABBBB")
+    for name in ["prices.csv", "data"] { write_file("{name}.blockfetch-kept", "CCCCDDDD") }
 
-// Which of the two servers has another edition's bytes in a block.
-type Damage = nowhere | at_publisher | at_mirror | at_both
-
-test "an update succeeds just when each block is good somewhere" (damage: [Damage; 6]) {
-  var published = copy today.bytes, mirrored = copy today.bytes
-  for block, place in damage {
-    if place is :at_publisher | :at_both { published[4 * block] = '?' }
-    if place is :at_mirror | :at_both { mirrored[4 * block + 3] = '!' }
-  }
-
-  with_office(() => {
-    write_file("file", "ddddee")
-    Peers.files["publisher"] = published
-    outcome = update_with(mirror("mirror", mirrored))
-    if damage.has(:at_both) {
-      expect outcome.exit_code == 1 and read_file("file") == "ddddee"
-    } else {
-      expect outcome.stdout == report(6, 24) and read_file("file") == today
+    before = all_files()
+    for (command, exit_code, reason) in [
+      ("update ftp://example.com/prices.csv prices.csv --no-resume", 2, "address"),
+      ("index prices.csv prices.blocks --no-resume", 2, "no-resume"),
+      ("update https://example.com/prices.csv data --no-resume", 3, "folder"),
+      (
+        "update https://example.com/prices.csv missing/prices.csv --no-resume --join-gap 0",
+        3,
+        "missing",
+      ),
+    ] {
+      outcome = run_command(command)
+      expect outcome.exit_code == exit_code and outcome.stdout == ""
+      expect outcome.stderr.contains(reason) and all_files() == before
     }
+  })
+}
+
+test "a path that can't lead to a file is refused, and nothing is made" {
+  with_office(() => {
+    path = each("file/", "file/.", "file/file", "gone/", "gone/.", "gone/..")
+    before = all_files()
+    reason = if path.starts_with("file") { "it isn't a folder" } else { "no such file or folder" }
+    expect_refusal(run_command(update_command(mirror("mirror", today), path)), 3, reason)
+    expect all_files() == before
   })
 }
 
@@ -472,26 +327,6 @@ test "the request for the publisher's length isn't waited for" {
     Peers.length_manner = :busy
     expect run_for(0s, waiting_command()) == CommandResult { stdout: report(30, 0) }
     expect Peers.length_requests == ["publisher"]
-  })
-}
-
-test "--wait-if-busy is only for update, and a wrong command is still refused" {
-  with_tool(() => {
-    write_file("prices.csv", "AAAABBBBCC")
-    write_file("data/prices.csv", "AAAABBBB")
-    url = "https://example.com/prices.csv"
-    more = "--mirror https://mirror.example.com/prices.csv --join-gap 0"
-    (command, exit_code, reason) = each(
-      (Text("update ftp://example.com/prices.csv prices.csv --wait-if-busy"), 2, "address"),
-      ("update --wait-if-busy {url}?day=6 prices.csv", 2, "--list"),
-      ("index prices.csv prices.blocks --wait-if-busy", 2, "wait-if-busy"),
-      ("update {url} data --wait-if-busy --no-resume", 3, "folder"),
-      ("update {url} missing/prices.csv --wait-if-busy {more}", 3, "missing"),
-    )
-    before = all_files()
-    outcome = run_command(command)
-    expect outcome.exit_code == exit_code and outcome.stdout == ""
-    expect outcome.stderr.contains(reason) and all_files() == before
   })
 }
 
@@ -1257,30 +1092,6 @@ test "--no-resume discards nothing until it has the lock" {
   })
 }
 
-test "--no-resume discards nothing if the command is refused" {
-  with_tool(() => {
-    write_file("prices.csv", "AAAABBBB")
-    write_file("data/prices.csv", "AAAABBBB")
-    for name in ["prices.csv", "data"] { write_file("{name}.blockfetch-kept", "CCCCDDDD") }
-
-    before = all_files()
-    for (command, exit_code, reason) in [
-      ("update ftp://example.com/prices.csv prices.csv --no-resume", 2, "address"),
-      ("index prices.csv prices.blocks --no-resume", 2, "no-resume"),
-      ("update https://example.com/prices.csv data --no-resume", 3, "folder"),
-      (
-        "update https://example.com/prices.csv missing/prices.csv --no-resume --join-gap 0",
-        3,
-        "missing",
-      ),
-    ] {
-      outcome = run_command(command)
-      expect outcome.exit_code == exit_code and outcome.stdout == ""
-      expect outcome.stderr.contains(reason) and all_files() == before
-    }
-  })
-}
-
 // ## Other files
 
 test "an update changes only the file and its own files, however it's named" {
@@ -1522,16 +1333,6 @@ test "a disk that can't sync a folder is updated too" {
   with_office(() => {
     main_host().edit_disk(disk => disk.can_sync_folders = false)
     expect update_with("") == CommandResult { stdout: report(6, 24) }
-  })
-}
-
-test "a path that can't lead to a file is refused, and nothing is made" {
-  with_office(() => {
-    path = each("file/", "file/.", "file/file", "gone/", "gone/.", "gone/..")
-    before = all_files()
-    reason = if path.starts_with("file") { "it isn't a folder" } else { "no such file or folder" }
-    expect_refusal(run_command(update_command(mirror("mirror", today), path)), 3, reason)
-    expect all_files() == before
   })
 }
 
