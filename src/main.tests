@@ -10,11 +10,10 @@ import server/scenarios {
   peer_address, read_file, read_file_bytes, run_command, set_disk_fault, set_peer, start_command,
   wait, write_file,
 }
-import ./samples { Letter, SmallBlockSize, spell }
 import ./scenes/helpers/disk { Spelling, all_files, details_of, make_links, on_disk }
 import ./scenes/helpers/disturbances { Move, prepare_moves, run_with_change, start_held_update }
-import ./scenes/helpers/fake_servers { LengthManner, Manner, Servers, redirect, refusal }
-import ./scenes/helpers/model
+import ./scenes/helpers/drawn { Holding }
+import ./scenes/helpers/fake_servers { Servers, redirect, refusal }
 import ./scenes/helpers/office {
   after_outage, edition, expect_refusal, kept_file, kept_line, kept_out, mirror, out_of_date,
   publish, publish_with_outage, report, run_for, today, update_command, update_command_from,
@@ -327,291 +326,6 @@ test "the request for the publisher's length isn't waited for" {
     Peers.length_manner = :busy
     expect run_for(0s, waiting_command()) == CommandResult { stdout: report(30, 0) }
     expect Peers.length_requests == ["publisher"]
-  })
-}
-
-// ## Drawn files and servers
-
-type JoinGap = Int where 0 <= it <= 11
-type Holding = intact | damaged(positions: List<u8>) | longer | shorter | gone
-data DrawnServer { holds: Holding, cached: Holding = :gone, manner: Manner }
-type DrawnMirrors = List<DrawnServer> where it.size <= 3
-
-fn Holding.file(self, new_bytes: [u8]) -> List<u8>? {
-  match self {
-    :intact => copy new_bytes
-    :damaged(positions) => List.filled_by(new_bytes.size, at => {
-      if positions.any(position => Int(position) % new_bytes.size == at) {
-        '?'
-      } else {
-        new_bytes[at]
-      }
-    })
-    :longer => concat([new_bytes, "a"])
-    :shorter => copy new_bytes[..new_bytes.size / 2]
-    :gone => none
-  }
-}
-
-fn DrawnServer.set_up(self, name: Str, new_bytes: [u8]) -> model.Server {
-  file = @holds.file(new_bytes)
-  if file is some(bytes) { Peers.files[name] = bytes } else { _ = Peers.files.swap_remove(name) }
-  cached = @cached.file(new_bytes)
-  if cached is some(bytes) {
-    Peers.cached[name] = bytes
-  } else {
-    _ = Peers.cached.swap_remove(name)
-  }
-
-  Peers.manners[name] = @manner
-  model.Server { name, file, cached, manner: @manner }
-}
-
-// Runs an update, of which the first server is the publisher, and compares all that it does with
-// the model. Returns whether it succeeded. With `busy_turns`, which start after the list, it waits.
-fn check_update(
-  old_bytes: [u8],
-  new_bytes: [u8],
-  block_size: BlockSize,
-  join_gap: Int,
-  drawn: [DrawnServer],
-  busy_turns: [u16?] = [],
-) -> Bool {
-  write_file("file", old_bytes)
-  publish(new_bytes, block_size)
-  Peers.requests = []
-  Peers.length_requests = []
-  var servers = List<model.Server>(), options = "--join-gap {join_gap}"
-  if not busy_turns.is_empty() { options.add(" --wait-if-busy") }
-  Peers.busy_turns = [none]
-  Peers.busy_turns.extend(busy_turns)
-  for at, server in drawn {
-    name = if at == 0 { "publisher" } else { "mirror{at}" }
-    servers.push(server.set_up(name, new_bytes))
-    if at > 0 { options.add(" --mirror {peer_address(name)}/file") }
-  }
-
-  had_kept = read_file_bytes(kept_file) else []
-  ranges = model.missing_ranges(old_bytes, had_kept, new_bytes, block_size, join_gap)
-  expected = model.download(ranges, servers, new_bytes, block_size, busy_turns)
-  outcome = update_with(options)
-  lines = expected.faults + expected.waits.size
-  expect outcome.stderr.lines().filter(line => line.contains("waiting"))
-    == waiting_lines(expected.waits).lines()
-  expect Peers.requests == expected.requests
-  expect Peers.length_requests == if ranges.is_empty() { ["publisher"] } else { [] }
-  if ranges.is_empty() and servers[0].file is some(file) and file.size != new_bytes.size {
-    expect outcome == out_of_date(new_bytes.size, file.size)
-    expect read_file_bytes("file") == old_bytes
-    check_kept(had_kept, [], new_bytes, block_size)
-    return false
-  }
-
-  if expected.stuck_at is some(offset) {
-    kept = model.bytes_before(offset, ranges, new_bytes)
-    expect outcome.exit_code == 1 and outcome.stdout == ""
-    expect outcome.stderr.count("\n") == lines + 1 + Int(kept.size > 0)
-    expect outcome.stderr.ends_with(
-      "no server has a good block at byte {offset}\n" + kept_line(kept.size)
-    )
-    check_kept(had_kept, kept, new_bytes, block_size)
-    expect read_file_bytes("file") == old_bytes
-    return false
-  }
-
-  downloaded = ranges.sum(range => range.end - range.start)
-  kept_used = model.kept_bytes_used(old_bytes, ranges, new_bytes, block_size)
-  expect outcome.exit_code == 0
-    and outcome.stdout == report(new_bytes.size - downloaded, downloaded, kept_used)
-  expect outcome.stderr.count("\n") == lines
-  expect read_file_bytes("file") == new_bytes and read_file(kept_file) is none
-  true
-}
-
-// Checks what's kept after a failed update, which found `had` there and downloaded `added`.
-fn check_kept(had: [u8], added: [u8], new_bytes: [u8], block_size: BlockSize) {
-  kept = read_file_bytes(kept_file) else []
-  if had.size + added.size <= 2 * new_bytes.size {
-    expect kept == had + added
-    return
-  }
-
-  expect kept.size <= 2 * new_bytes.size and kept.ends_with(added)
-  for block in new_bytes.chunks(block_size) {
-    if block.size == block_size and had.contains(block) { expect kept.contains(block) }
-  }
-}
-
-const good_server = DrawnServer { holds: :intact, manner: :honest }
-
-test "an update matches a simple model" (
-  old_letters: List<Letter>,
-  new_letters: List<Letter>,
-  block_size: SmallBlockSize,
-  join_gap: JoinGap,
-) {
-  with_tool(() => {
-    expect check_update(spell(old_letters), spell(new_letters), block_size, join_gap, [good_server])
-  })
-}
-
-test "a cache's damaged block is asked for afresh from a server that ends early" {
-  server = DrawnServer { holds: :intact, cached: :damaged([0]), manner: :ends_early }
-  with_tool(() => { expect check_update(".", "A", 1, 0, [server]) })
-}
-
-test "a short last block is reused just where it's looked for" {
-  with_tool(() => {
-    for old_text in ["", "e", "ef", "..ef", "....ef.", ".abcdef.", "abcd.ef.", "abcd.abcdef."] {
-      expect check_update(old_text, "abcdef", 4, 0, [good_server])
-    }
-  })
-}
-
-// Two files that are drawn apart seldom need several ranges, so here the old one is made from the
-// new one, which has no two bytes alike. Each byte is kept, or changed, or has another before it.
-type Change = kept | also_kept | changed | shifted
-type Changes = List<Change> where it.size <= 40
-
-fn two_editions(changes: Changes) -> (List<u8>, List<u8>) {
-  new_bytes = List.filled_by(changes.size, at => u8(65 + at))
-  var old_bytes = List<u8>()
-  for at, change in changes {
-    if change is :changed | :shifted { old_bytes.push('.') }
-    if change is not :changed { old_bytes.push(new_bytes[at]) }
-  }
-
-  (old_bytes, new_bytes)
-}
-
-test "an update from any servers matches the model" (
-  changes: Changes,
-  block_size: SmallBlockSize,
-  join_gap: JoinGap,
-  publisher: DrawnServer,
-  mirrors: DrawnMirrors,
-) {
-  (old_bytes, new_bytes) = two_editions(changes)
-  with_tool(() => {
-    _ = check_update(old_bytes, new_bytes, block_size, join_gap, [publisher] + mirrors)
-  })
-}
-
-test "an update from any busy servers matches the model, and never asks too soon" (
-  changes: Changes,
-  block_size: SmallBlockSize,
-  publisher: DrawnServer,
-  mirrors: DrawnMirrors,
-  busy_turns: List<u16?>,
-) {
-  (old_bytes, new_bytes) = two_editions(changes)
-  with_tool(() => {
-    _ = check_update(old_bytes, new_bytes, block_size, 0, [publisher] + mirrors, busy_turns)
-    visits = Peers.visits[1..]
-    for turn, visit in visits {
-      some(some(seconds)) = busy_turns.get(turn) else continue
-      for later in visits[turn + 1..] {
-        if later.name == visit.name { expect later.at - visit.at >= 1s * Int(seconds) }
-      }
-    }
-  })
-}
-
-test "one good server is enough, wherever it is and whatever its cache holds" (
-  changes: Changes,
-  block_size: SmallBlockSize,
-  join_gap: JoinGap,
-  others: DrawnMirrors,
-  position: u8,
-  cached: Holding,
-) {
-  (old_bytes, new_bytes) = two_editions(changes)
-  var servers: List<DrawnServer> = copy others
-  servers.insert(Int(position) % (others.size + 1), DrawnServer { ..good_server, cached })
-
-  // With nothing to download, a publisher's file of another length shows that the list is stale.
-  is_stale = model.missing_ranges(old_bytes, [], new_bytes, block_size, join_gap).is_empty()
-    and servers[0].holds.file(new_bytes) is some(file)
-    and file.size != new_bytes.size
-  with_tool(() => {
-    expect check_update(old_bytes, new_bytes, block_size, join_gap, servers) != is_stale
-  })
-}
-
-test "a server that never brings a block is tried at most once, if another always brings one" (
-  changes: Changes,
-  block_size: SmallBlockSize,
-  others: DrawnMirrors,
-  position: u8,
-) {
-  (old_bytes, new_bytes) = two_editions(changes)
-  var servers: List<DrawnServer> = copy others
-  servers.insert(Int(position) % (others.size + 1), DrawnServer {
-    holds: :intact,
-    manner: :ends_early,
-  })
-
-  with_tool(() => {
-    _ = check_update(old_bytes, new_bytes, block_size, 0, servers)
-    for at, server in servers {
-      if server.manner is :no_content_range or server.holds is :gone and server.cached is :gone {
-        name = if at == 0 { "publisher" } else { "mirror{at}" }
-        expect Peers.requests.count(request => request.starts_with("{name} ")) <= 1
-      }
-    }
-  })
-}
-
-test "servers that each lack some blocks make up for each other" (
-  changes: Changes,
-  block_size: SmallBlockSize,
-  join_gap: JoinGap,
-  holders: [u8; 40],
-) {
-  (old_bytes, new_bytes) = two_editions(changes)
-  var servers = List<DrawnServer>()
-  for server in 0..3 {
-    var positions = List<u8>()
-    for at in 0..new_bytes.size {
-      if Int(holders[at / block_size]) % 3 != server { positions.push(u8(at)) }
-    }
-
-    servers.push(DrawnServer { holds: :damaged(positions), manner: :honest })
-  }
-
-  with_tool(() => {
-    expect check_update(old_bytes, new_bytes, block_size, join_gap, servers)
-  })
-}
-
-test "only the publisher's own fresh length makes a list out of date" (
-  published: Holding,
-  mirrored: Holding,
-  cached: Holding,
-  list_is_at_mirror: Bool,
-) {
-  with_tool(() => {
-    publish(today)
-    _ = DrawnServer { holds: published, cached, manner: :honest }.set_up("publisher", today)
-    _ = DrawnServer { holds: mirrored, manner: :honest }.set_up("mirror", today)
-    Peers.mirror_address = "{peer_address("mirror")}/file"
-    var options = "--mirror {Peers.mirror_address} --mirror {peer_address("publisher")}/guest"
-    if list_is_at_mirror and mirrored is :intact {
-      options.add(" --list {Peers.mirror_address}.blocks")
-    }
-
-    for manner in LengthManner.all {
-      write_file("file", "?{today}")  // It has all of today's blocks, but isn't today's file.
-      Peers.length_manner = manner
-      Peers.length_requests = []
-      outcome = update_with(options)
-      expect Peers.length_requests == ["publisher"] and Peers.requests == []
-      if manner.counts and published.file(today) is some(file) and file.size != today.size {
-        expect outcome == out_of_date(today.size, file.size) and read_file("file") == "?{today}"
-      } else {
-        expect outcome == CommandResult { stdout: report(30, 0) } and read_file("file") == today
-      }
-    }
   })
 }
 
@@ -943,60 +657,6 @@ test "a kept file that can't be read gets one warning" {
       == "blockfetch: warning: going on without the kept file: "
         + "\"file.blockfetch-kept\": access is denied\n"
     expect read_file(kept_file) is none
-  })
-}
-
-// One night's edition, of which the server's copy is damaged at these positions.
-data Night {
-  letters: List<Letter>,
-  block_size: SmallBlockSize,
-  join_gap: JoinGap,
-  damage: List<u8>,
-}
-
-type Nights = List<Night> where it.size <= 5
-
-test "updates night after night match the model, whatever was kept" (
-  old_letters: List<Letter>,
-  kept_letters: List<Letter>,
-  nights: Nights,
-) {
-  with_tool(() => {
-    write_file("file", spell(old_letters))
-    write_file(kept_file, spell(kept_letters))
-    for night in nights {
-      old_bytes = read_file_bytes("file") else []
-      server = DrawnServer { holds: :damaged(night.damage), manner: :honest }
-      _ = check_update(old_bytes, spell(night.letters), night.block_size, night.join_gap, [server])
-    }
-  })
-}
-
-// An update of the same rows as every other night, less the first few. It gets `served` percent of
-// the way.
-data Attempt { skipped: SmallBlockSize, block_size: SmallBlockSize, served: Percent }
-type Percent = Int where 0 <= it < 100
-type Attempts = List<Attempt> where it.size <= 5
-
-test "a retry matches the model, whichever blocks the failures got" (
-  changes: Changes,
-  attempts: Attempts,
-  block_size: SmallBlockSize,
-  join_gap: JoinGap,
-) {
-  (old_bytes, rows) = two_editions(changes)
-  with_tool(() => {
-    for attempt in attempts {
-      file = rows[min(attempt.skipped, rows.size)..]
-      server = DrawnServer {
-        holds: :damaged([u8(file.size * attempt.served / 100)]),
-        manner: :honest,
-      }
-
-      _ = check_update(old_bytes, file, attempt.block_size, join_gap, [server])
-    }
-
-    expect check_update(old_bytes, rows, block_size, join_gap, [good_server])
   })
 }
 

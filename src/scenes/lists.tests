@@ -6,7 +6,8 @@ import server/scenarios {
 import ../block_list
 import ../main { with_tool }
 import ../samples { list_of }
-import ./helpers/fake_servers { Servers, redirect, refusal }
+import ./helpers/drawn { DrawnServer, Holding }
+import ./helpers/fake_servers { LengthManner, Servers, redirect, refusal }
 import ./helpers/office {
   expect_refusal, mirror, out_of_date, publish, report, run_for, today, update_command, update_with,
   visit_names, waiting_command, with_office, yesterday,
@@ -83,6 +84,37 @@ test "a signal isn't taken for a publisher who states no length" {
     process.signal(:term)
     _ = process.wait_for_exit(5s)
     expect process.stderr() == "blockfetch: interrupted\n" and read_file("file") == "?{today}"
+  })
+}
+
+test "only the publisher's own fresh length makes a list out of date" (
+  published: Holding,
+  mirrored: Holding,
+  cached: Holding,
+  list_is_at_mirror: Bool,
+) {
+  with_tool(() => {
+    publish(today)
+    _ = DrawnServer { holds: published, cached, manner: :honest }.set_up("publisher", today)
+    _ = DrawnServer { holds: mirrored, manner: :honest }.set_up("mirror", today)
+    Peers.mirror_address = "{peer_address("mirror")}/file"
+    var options = "--mirror {Peers.mirror_address} --mirror {peer_address("publisher")}/guest"
+    if list_is_at_mirror and mirrored is :intact {
+      options.add(" --list {Peers.mirror_address}.blocks")
+    }
+
+    for manner in LengthManner.all {
+      write_file("file", "?{today}")  // It has all of today's blocks, but isn't today's file.
+      Peers.length_manner = manner
+      Peers.length_requests = []
+      outcome = update_with(options)
+      expect Peers.length_requests == ["publisher"] and Peers.requests == []
+      if manner.counts and published.file(today) is some(file) and file.size != today.size {
+        expect outcome == out_of_date(today.size, file.size) and read_file("file") == "?{today}"
+      } else {
+        expect outcome == CommandResult { stdout: report(30, 0) } and read_file("file") == today
+      }
+    }
   })
 }
 
