@@ -72,10 +72,14 @@ pub fn save<E>(own: OwnFiles, old_copy: OldFile, fill: fn(edit Writer) fails E |
     }
 
     file_changes.write_from(draft, 0, fill)
-    fail_if_changed(own, old_copy, access)
+
+    // The copy now gets its mode back. Without a look first, others could read it all through the
+    // sync, though the file had been made private.
+    fail_if_replaced_or_access_changed(own, old_copy, access)
     if file_details.metadata_of(draft).mode != mode { file_details.set_metadata(draft, mode: mode) }
+
     draft.sync()  // This can be slow, so it comes before the last look.
-    fail_if_changed(own, old_copy, access)
+    fail_if_replaced_or_access_changed(own, old_copy, access)
     publish(draft)
   } catch e {
     _ = Disk.unlink(draft.handle)
@@ -90,7 +94,7 @@ spec fn is_draft(file: io.File) -> Bool {
   any Disk.draft returned :ok(handle) { handle == file.handle }
 }
 
-fn fail_if_changed(own: OwnFiles, old_copy: OldFile, access: Access?)
+fn fail_if_replaced_or_access_changed(own: OwnFiles, old_copy: OldFile, access: Access?)
     fails own_files.Replaced | AccessChanged | io.Error {
   own.fail_if_replaced(old_copy)
   if old_copy.access() != access { fail AccessChanged {} }

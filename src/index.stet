@@ -25,7 +25,7 @@ pub fn write_list(path: Path, list: Path, chosen_block_size: BlockSize?) {
   claim before io.save(target, _, _) {
     target == list
       and last refuse_other_file(target) returned _
-      and last fail_if_replaced(path, _) returned _
+      and last fail_if_edited_or_replaced(path, _) returned _
   }
 
   refuse_other_file(list)
@@ -37,20 +37,21 @@ pub fn write_list(path: Path, list: Path, chosen_block_size: BlockSize?) {
   refuse_other_file(list)
   save_by_writer(list, out => {
     // The save replaces the old list only if this closure succeeds.
-    claim if succeeds { last fail_if_replaced(path, seen) returned _ }
+    claim if succeeds { last fail_if_edited_or_replaced(path, seen) returned _ }
 
     out.add(text)
     out.sync()  // This can be slow, so it comes before the last look.
-    fail_if_replaced(path, seen)
+    fail_if_edited_or_replaced(path, seen)
   }) catch io.Error { reason: :invalid, .. } {
     // A device or a standard stream can only be written directly.
-    fail_if_replaced(path, seen)
+    fail_if_edited_or_replaced(path, seen)
     io.save(list, text)
   }
 }
 
-// Fails unless `path` still leads to the file that was seen, with the same size and time.
-fn fail_if_replaced(path: Path, seen: io.Stat) fails io.Error {
+// Fails unless `path` still leads to the file that was seen, with the same size and time. Nothing
+// checks a list later, so an edit in place has to be noticed here too.
+fn fail_if_edited_or_replaced(path: Path, seen: io.Stat) fails io.Error {
   claim if succeeds {
     any io.stat(asked) returned found { asked == path and found == seen }
   }

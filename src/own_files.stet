@@ -74,7 +74,8 @@ fn beside(target: Str, suffix: Literal) -> Text {
 }
 
 // Fails unless the target is still `old_copy`, or is still missing. Once another file has that
-// name, the kept file's name is that one's too.
+// name, the kept file's name is that one's too. An edit in place doesn't count, since each block
+// that's copied is checked against the list.
 pub fn OwnFiles.fail_if_replaced(self, old_copy: OldFile) fails Replaced | io.Error {
   is_same = match (@folder.stat(@target), old_copy.stat()) {
     (some(named), some(opened)) => named.is_same_file(opened)

@@ -108,7 +108,8 @@ spec fn false_matches(block: Checksums, windows: [Checksums]) -> Int {
 }
 
 // A short last block would need a pass of its own, which could save less than one block. So it's
-// only looked for where it's likely: at the old file's end, and after the block before it.
+// only looked for at three likely places: at the old file's end, at its own offset, and after the
+// block before it.
 fn find_short_block(list: BlockList, old_file: OldFile, places: [Size?]) -> Size? fails io.Error {
   require places.size + 1 == list.blocks.size
   claim every contents: List<u8> {
