@@ -3,14 +3,18 @@
 // that is.
 import file_details
 import io
+import system { FsError }
 import ./own_files { OwnFiles }
 
 // Another update holds the lock.
-pub type Busy {}
+pub type AlreadyHeld {}
+
+// The lock's file couldn't be made, so its folder is what's wrong.
+pub data NotCreated { reason: FsError }
 
 // The lock is held until the result is dropped. Its file is never removed, since an update that had
 // just opened it would then lock a file that the next one can't see.
-pub fn acquire(path: Path, own: OwnFiles) -> io.File fails Busy | io.Error {
+pub fn acquire(own: OwnFiles) -> io.File fails AlreadyHeld | NotCreated | io.Error {
   claim if succeeds { io.File.lock returned _ }
 
   // It changes only the lock's file, and only if it has just made that.
@@ -32,14 +36,14 @@ pub fn acquire(path: Path, own: OwnFiles) -> io.File fails Busy | io.Error {
     file.name == own.folder.name_of(own.lock) and below == "" and io.Folder.create_new returned _
   }
 
-  file = open_or_create(path, own)
-  file.lock(0s) catch io.Error { reason: :busy, .. } { fail Busy {} }
+  file = open_or_create(own)
+  file.lock(0s) catch io.Error { reason: :busy, .. } { fail AlreadyHeld {} }
   file
 }
 
-fn open_or_create(path: Path, own: OwnFiles) -> io.File fails io.Error {
+fn open_or_create(own: OwnFiles) -> io.File fails NotCreated | io.Error {
   file = own.folder.create_new(own.lock, replacing: none) catch e {
-    if e.reason is not :exists { fail io.error(path, e.reason) }
+    if e.reason is not :exists { fail NotCreated { reason: e.reason } }
     return own.folder.open_to_write(own.lock, create: false)
   }
 

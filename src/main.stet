@@ -119,7 +119,10 @@ fn run_update(job: update.Job) -> u8 {
     totals = update.run(job, edit kept_bytes) catch e {
       exit_code = match e {
         _ if tasks.is_canceled() => io.report(not_available, "blockfetch: interrupted")
-        lock.Busy(_) => io.report(file_failed, "blockfetch: the file is already being updated")
+        lock.AlreadyHeld(_) =>
+          io.report(file_failed, "blockfetch: the file is already being updated")
+        lock.NotCreated(refused) =>
+          io.report(file_failed, "blockfetch: {io.error(job.file, refused.reason)}")
         update.NoList(no_list) => io.report(
           not_available,
           "blockfetch: can't get the block list from {job.list}: {unquoted_line(no_list.fault.reason)}",

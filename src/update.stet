@@ -47,8 +47,8 @@ pub fn run(job: Job, edit kept_bytes: Size) -> Totals {
   // The list is fetched under the file's lock, so it's no older than the last update's.
   claim before own_files.of(path) { path == job.file }
   claim own_files.of.calls.size <= 1
-  claim before lock.acquire(path, own) { path == job.file and is_the_updates(own) }
-  claim before remote.Client.fetch_list(_, _) { lock.acquire(path: job.file) returned _ }
+  claim before lock.acquire(own) { is_the_updates(own) }
+  claim before remote.Client.fetch_list(_, _) { lock.acquire returned _ }
 
   // What's kept is beside that file too, and is changed only under the lock. Without `resumes` it's
   // only discarded, and otherwise it's left alone until the list has come.
@@ -162,7 +162,7 @@ pub fn run(job: Job, edit kept_bytes: Size) -> Totals {
   }
 
   own = own_files.of(job.file)
-  _lock = lock.acquire(job.file, own)
+  _lock = lock.acquire(own)
   old_copy = old_file.open(own.folder, own.target)
   var kept = Kept.new(own, old_copy)
   if not job.resumes { kept.discard() }

@@ -88,6 +88,19 @@ test "the lock is one empty file, which any user can lock next" {
   })
 }
 
+test "a lock's file that can't be made is reported under FILE's own spelling" {
+  with_office(() => {
+    write_file("closed/file", yesterday)
+    on_disk(() => {
+      file_details.make_symlink("closed/file", "link")
+      file_details.chmod("closed", 0o500)
+    })
+
+    expect run_command(update_command(file: "link"))
+      == CommandResult { exit_code: 3, stderr: "blockfetch: \"link\": access is denied\n" }
+  })
+}
+
 test "different files in one folder are updated together" {
   long = "x".repeat(254)
   names = ["file", "file2", "file.lock", "{long}1", "{long}2"].map(name => Text(name))
