@@ -13,8 +13,17 @@ import ./search
 // Disk space that's left alone, for the new file's buffered bytes and the disk's own records.
 const spare_space = 1 << 20
 
-// The file is made at the first block, so an update that downloads nothing leaves none.
-type Output = not_open | open(io.File) | stopped
+// The file is made at the first block, so an update that downloads nothing leaves none. Once it's
+// `broken`, nothing is added, but what was found there is still read. Once it's `discarded`, it
+// isn't used at all.
+type Output = not_open | open(io.File) | broken | discarded
+
+// The file has another name too, so a write to it would change that one.
+data HardLinked { name: Text }
+
+HardLinked is Shown {
+  fn text(self) -> LogLine { "\"{unquoted_line(@name)}\": it has a second hard link" }
+}
 
 // `old_copy` is the file that it's kept for. `earlier` is the file as earlier updates left it, and
 // `places` says where it has each block.
@@ -48,7 +57,7 @@ pub fn Kept.find_blocks(edit self, list: BlockList) fails Replaced | io.Error {
 
   // The file is searched, unless there's none, it was discarded, or there was trouble.
   claim before old_file.open(folder, name) { is_kept_name(folder, name, old @own) }
-  claim if succeeds and old @output is not :stopped {
+  claim if succeeds and old @output is not :discarded {
     search.find_blocks returned _ or details_of returned none or Kept.warn called
   }
 
@@ -64,16 +73,20 @@ pub fn Kept.find_blocks(edit self, list: BlockList) fails Replaced | io.Error {
   }
 
   @places = List.filled(list.blocks.size, none)
-  if @output is :stopped { return }
+  if @output is :discarded { return }
 
   {
     size = details_of(@own)?.size else return
 
     // Even an update that's interrupted mustn't leave too much.
     if size > room_for(list) { as_cleanup(() => @search(list)) } else { @search(list) }
-  } catch io.Error(e) {
-    if tasks.is_canceled() { fail e }
-    @stop("{e}")
+  } catch e {
+    match e {
+      Replaced(replaced) => fail replaced
+      io.Error(trouble) if tasks.is_canceled() => fail trouble
+      io.Error(trouble) => @mark_broken("{trouble}")
+      HardLinked(trouble) => @mark_broken("{trouble}")
+    }
   }
 }
 
@@ -82,7 +95,7 @@ spec fn has_all(places: [Size?], found: [Size?]) -> Bool {
     and every index in 0..found.size { (places[index] is none) == (found[index] is none) }
 }
 
-fn Kept.search(edit self, list: BlockList) fails Replaced | io.Error {
+fn Kept.search(edit self, list: BlockList) fails Replaced | HardLinked | io.Error {
   earlier = old_file.open(@own.folder, @own.kept)
   @places = search.find_blocks(list, earlier)
   @earlier = earlier
@@ -116,14 +129,19 @@ pub fn Kept.add(edit self, list: BlockList, index: Size, block: Block) -> Bool f
   // The file never grows past twice the edition's length.
   claim before io.File.write_at(_, at, bytes) { at + bytes.size <= 2 * list.length }
 
-  @append(list, index, block.bytes) catch io.Error(e) {
-    @stop("{e}")
+  @append(list, index, block.bytes) catch e {
+    match e {
+      Replaced(replaced) => fail replaced
+      io.Error(trouble) => @mark_broken("{trouble}")
+      HardLinked(trouble) => @mark_broken("{trouble}")
+    }
+
     false
   }
 }
 
 fn Kept.append(edit self, list: BlockList, index: Size, bytes: [u8]) -> Bool
-    fails Replaced | io.Error {
+    fails Replaced | HardLinked | io.Error {
   @make_room(list, bytes.size)
   :open(file) = @output else return false
   limit = @disk_limit else @size + space_left(file, list.length - list.offset_of(index))
@@ -144,7 +162,7 @@ fn space_left(file: io.File, to_write: Int) -> Int {
 }
 
 // Opens the file, and trims it if it has no room for this many more bytes.
-fn Kept.make_room(edit self, list: BlockList, more: Size) fails Replaced | io.Error {
+fn Kept.make_room(edit self, list: BlockList, more: Size) fails Replaced | HardLinked | io.Error {
   claim never uses files except [
     files.read,
     io.Folder.create_new,
@@ -220,11 +238,10 @@ fn move_bytes(file: io.File, from: Size, to: Size, size: Size) fails io.Error {
   file.write_at(to, bytes)
 }
 
-fn Kept.open_output(edit self) fails io.Error {
+fn Kept.open_output(edit self) fails HardLinked | io.Error {
   found = details_of(@own)
   if found is some(details) and details.links > 1 {
-    name = @own.folder.name_of(@own.kept)
-    return @stop("\"{unquoted_line(name)}\": it has a second hard link")
+    fail HardLinked { name: @own.folder.name_of(@own.kept) }
   }
 
   file = if found is not none {
@@ -272,7 +289,7 @@ pub fn Kept.discard(edit self) {
   claim before io.Folder.remove(folder, name) { is_kept_name(folder, name, old @own) }
   claim remove_file called and @own == old @own
 
-  @output = :stopped
+  @output = :discarded
   as_cleanup(() => remove_file(@own)) catch e { @warn("{e}") }
 }
 
@@ -283,8 +300,8 @@ fn remove_file(own: OwnFiles) fails io.Error {
   own.folder.remove(own.kept)
 }
 
-fn Kept.stop(edit self, trouble: LogLine) {
-  @output = :stopped
+fn Kept.mark_broken(edit self, trouble: LogLine) {
+  @output = :broken
   @warn(trouble)
 }
 
