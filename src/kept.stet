@@ -52,8 +52,12 @@ pub fn Kept.new(own: OwnFiles, old_copy: OldFile) -> Kept { Kept { own, old_copy
 // Finds this edition's blocks in what's kept, and trims that if it's too much. It fails only if
 // it's interrupted, or the old file has been replaced.
 pub fn Kept.find_blocks(edit self, list: BlockList) fails Replaced | io.Error {
-  claim never uses files except [files.read, Kept.make_room]
+  claim never uses files except [files.read, Kept.open_output, Kept.trim_if_over]
   claim @own == old @own and @places.size == list.blocks.size
+
+  // Nothing is made or dropped there once the name is another file's.
+  claim before Kept.open_output(_) { OwnFiles.fail_if_replaced returned _ }
+  claim before Kept.trim_if_over(_, _, _) { OwnFiles.fail_if_replaced returned _ }
 
   // The file is searched, unless there's none, it was discarded, or there was trouble.
   claim before old_file.open(folder, name) { is_kept_name(folder, name, old @own) }
@@ -79,7 +83,11 @@ pub fn Kept.find_blocks(edit self, list: BlockList) fails Replaced | io.Error {
     size = details_of(@own)?.size else return
 
     // Even an update that's interrupted mustn't leave too much.
-    if size > room_for(list) { as_cleanup(() => @search(list)) } else { @search(list) }
+    if size > room_for(list) {
+      as_cleanup(() => @search_and_trim(list))
+    } else {
+      @search_and_trim(list)
+    }
   } catch e {
     match e {
       Replaced(replaced) => fail replaced
@@ -95,11 +103,14 @@ spec fn has_all(places: [Size?], found: [Size?]) -> Bool {
     and every index in 0..found.size { (places[index] is none) == (found[index] is none) }
 }
 
-fn Kept.search(edit self, list: BlockList) fails Replaced | HardLinked | io.Error {
+fn Kept.search_and_trim(edit self, list: BlockList) fails Replaced | HardLinked | io.Error {
   earlier = old_file.open(@own.folder, @own.kept)
   @places = search.find_blocks(list, earlier)
   @earlier = earlier
-  @make_room(list, 0)
+
+  @own.fail_if_replaced(@old_copy)
+  @open_output()
+  @trim_if_over(room_for(list), list)
 }
 
 // The most that's ever kept. One copy of each block takes at most half of it, and so does an
@@ -121,9 +132,13 @@ pub fn Kept.read(edit self, list: BlockList, index: Size) -> Block {
 // Returns whether the block was kept. It's written at once, so that a kill can't lose it.
 pub fn Kept.add(edit self, list: BlockList, index: Size, block: Block) -> Bool fails Replaced {
   require index < list.blocks.size, @places.size == list.blocks.size, list.has_block(index, block)
-  claim never uses files except [files.read, Kept.make_room, io.File.write_at]
+  claim never uses files except [files.read, Kept.open_output, Kept.trim_if_over, io.File.write_at]
   claim @own == old @own and @places.size == list.blocks.size
   claim before io.File.write_at(file, _, _) { is_kept_file(file, old @own) }
+
+  // Nothing is made, dropped or added there once the name is another file's.
+  claim before Kept.open_output(_) { OwnFiles.fail_if_replaced returned _ }
+  claim before Kept.trim_if_over(_, _, _) { OwnFiles.fail_if_replaced returned _ }
   claim before io.File.write_at(_, _, _) { OwnFiles.fail_if_replaced returned _ }
 
   // The file never grows past twice the edition's length.
@@ -142,7 +157,10 @@ pub fn Kept.add(edit self, list: BlockList, index: Size, block: Block) -> Bool f
 
 fn Kept.append(edit self, list: BlockList, index: Size, bytes: [u8]) -> Bool
     fails Replaced | HardLinked | io.Error {
-  @make_room(list, bytes.size)
+  @own.fail_if_replaced(@old_copy)
+  @open_output()
+  @trim_if_over(room_for(list) - bytes.size, list)
+
   :open(file) = @output else return false
   limit = @disk_limit else @size + space_left(file, list.length - list.offset_of(index))
   @disk_limit = limit
@@ -161,35 +179,13 @@ fn space_left(file: io.File, to_write: Int) -> Int {
   free - to_write - spare_space
 }
 
-// Opens the file, and trims it if it has no room for this many more bytes.
-fn Kept.make_room(edit self, list: BlockList, more: Size) fails Replaced | HardLinked | io.Error {
-  claim never uses files except [
-    files.read,
-    io.Folder.create_new,
-    io.Folder.open_to_write,
-    file_details.set_metadata,
-    io.File.write_at,
-    io.File.resize,
-  ]
-
-  // Each of those is on the kept file.
-  claim before io.Folder.create_new(folder, name) { is_kept_name(folder, name, old @own) }
-  claim before io.Folder.open_to_write(folder, name) { is_kept_name(folder, name, old @own) }
-  claim before file_details.set_metadata<io.File>(file, below) {
-    is_kept_file(file, old @own) and below == ""
-  }
-
+// Trims the file if it's open and has more than this many bytes.
+fn Kept.trim_if_over(edit self, most: Int, list: BlockList) fails io.Error {
+  claim never uses files except [files.read, io.File.write_at, io.File.resize]
   claim before io.File.write_at(file, _, _) { is_kept_file(file, old @own) }
   claim before io.File.resize(file, _) { is_kept_file(file, old @own) }
 
-  // Nothing is made or dropped there once the name is another file's.
-  claim before Kept.open_output(_) { OwnFiles.fail_if_replaced returned _ }
-  claim before trim(_, _, _) { OwnFiles.fail_if_replaced returned _ }
-
-  @own.fail_if_replaced(@old_copy)
-  if @output is :not_open { @open_output() }
-  :open(file) = @output else return
-  if @size + more > room_for(list) { @size = trim(file, list, edit @places) }
+  if @output is :open(file) and @size > most { @size = trim(file, list, edit @places) }
 }
 
 data Found { index: Size, at: Size, size: Size }
@@ -238,7 +234,24 @@ fn move_bytes(file: io.File, from: Size, to: Size, size: Size) fails io.Error {
   file.write_at(to, bytes)
 }
 
+// Opens the file for writing, or makes it, unless it's open already or no longer written. It
+// refuses one where a write could change another file, or could be read by a stranger.
 fn Kept.open_output(edit self) fails HardLinked | io.Error {
+  claim never uses files except [
+    files.read,
+    io.Folder.create_new,
+    io.Folder.open_to_write,
+    file_details.set_metadata,
+  ]
+
+  // Each of those is on the kept file.
+  claim before io.Folder.create_new(folder, name) { is_kept_name(folder, name, old @own) }
+  claim before io.Folder.open_to_write(folder, name) { is_kept_name(folder, name, old @own) }
+  claim before file_details.set_metadata<io.File>(file, below) {
+    is_kept_file(file, old @own) and below == ""
+  }
+
+  if @output is not :not_open { return }
   found = details_of(@own)
   if found is some(details) and details.links > 1 {
     fail HardLinked { name: @own.folder.name_of(@own.kept) }
@@ -250,7 +263,12 @@ fn Kept.open_output(edit self) fails HardLinked | io.Error {
     @own.folder.create_new(@own.kept, replacing: @own.target)
   }
 
-  make_private(file, @own)
+  opened = file_details.metadata_of(file)
+  if not has_only_kept_name(opened, @own) { fail file.error(:changed) }
+  target = file_details.metadata_in(@own.folder, @own.target)
+  if belongs_to_stranger(opened, target) { fail file.error(:denied) }
+  make_private(file, opened, target)
+
   @size = file.size()
   @output = :open(file)
 }
@@ -266,17 +284,19 @@ fn details_of(own: OwnFiles) -> Metadata? fails io.Error {
   })
 }
 
-// Fails if a write to the file could change another one, or could be read by a stranger.
-fn make_private(file: io.File, own: OwnFiles) fails io.Error {
-  opened = file_details.metadata_of(file)
-  is_only_name = opened.links == 1
+// A link may have been planted between the look at the name and the opening of the file.
+fn has_only_kept_name(opened: Metadata, own: OwnFiles) -> Bool fails io.Error {
+  opened.links == 1
     and file_details.metadata_in(own.folder, own.kept) is some(named)
     and named.is_same_file(opened)
-  if not is_only_name { fail file.error(:changed) }
+}
 
-  target = file_details.metadata_in(own.folder, own.target)
-  if opened.user != Process.user() and opened.user != target?.user { fail file.error(:denied) }
+// `target` is the file that's updated, whose owner is no stranger.
+fn belongs_to_stranger(opened: Metadata, target: Metadata?) -> Bool {
+  opened.user != Process.user() and opened.user != target?.user
+}
 
+fn make_private(file: io.File, opened: Metadata, target: Metadata?) fails io.Error {
   // A disk that has no modes can refuse this, but there the two files have the same one.
   file_details.set_metadata(file, mode: 0o600) catch e {
     if target is some(other) and other.mode != opened.mode { fail e }
