@@ -88,13 +88,9 @@ pub fn Kept.find_blocks(edit self, list: BlockList) fails Replaced | io.Error {
     } else {
       @search_and_trim(list)
     }
-  } catch e {
-    match e {
-      Replaced(replaced) => fail replaced
-      io.Error(trouble) if tasks.is_canceled() => fail trouble
-      io.Error(trouble) => @mark_broken("{trouble}")
-      HardLinked(trouble) => @mark_broken("{trouble}")
-    }
+  } catch io.Error(e) {
+    if tasks.is_canceled() { fail e }
+    @mark_broken("{e}")
   }
 }
 
@@ -103,13 +99,13 @@ spec fn has_all(places: [Size?], found: [Size?]) -> Bool {
     and every index in 0..found.size { (places[index] is none) == (found[index] is none) }
 }
 
-fn Kept.search_and_trim(edit self, list: BlockList) fails Replaced | HardLinked | io.Error {
+fn Kept.search_and_trim(edit self, list: BlockList) fails Replaced | io.Error {
   earlier = old_file.open(@own.folder, @own.kept)
   @places = search.find_blocks(list, earlier)
   @earlier = earlier
 
   @own.fail_if_replaced(@old_copy)
-  @open_output()
+  @open_output() catch HardLinked(e) { @mark_broken("{e}") }  // No interruption can cause this one.
   @trim_if_over(room_for(list), list)
 }
 
