@@ -7,6 +7,7 @@ import sockets
 import system { unquoted_line }
 import tasks
 import web { Http }
+import ./addresses
 import ./block_list { BlockSize }
 import ./download
 import ./draft
@@ -59,7 +60,7 @@ fn default_list_url(server: Url) -> Url fails cli.Error {
   parts = Url.raw_parts(server) else fail needs_list
   if parts.path.is_empty() or parts.query is not none { fail needs_list }
 
-  Url.inside("{server.origin()}/", server[..] + ".blocks") else fail needs_list
+  Url.inside("{server.origin()}/", addresses.list_beside(server)) else fail needs_list
 }
 
 fn make_job(url: cli.Setting, file: Path, options: UpdateOptions) -> update.Job fails cli.Error {

@@ -2,11 +2,11 @@
 must only panic explicitly  // Whatever a server sends, there's a mirror to try next.
 
 import backoff
-import net
 import system
 import tasks
 import url as urls
 import web
+import ./addresses { is_at, is_list_of, is_same_request, is_spelled_alike, list_beside }
 import ./block_list { BlockList }
 import ./busy
 
@@ -56,8 +56,8 @@ pub type Client {
 }
   claim @waits_if_busy or @given_up.is_empty()
 
-pub fn Client.new(addresses: [Url], waits_if_busy: Bool) -> Client {
-  Client { origins: addresses.map(address => address.origin()), waits_if_busy }
+pub fn Client.new(named: [Url], waits_if_busy: Bool) -> Client {
+  Client { origins: named.map(address => address.origin()), waits_if_busy }
 }
 
 // Nothing checks the list, so it can't come from a mirror, which may have an older one.
@@ -65,24 +65,6 @@ pub fn Client.for_list(list: Url, publisher: Url, mirrors: [Url], waits_if_busy:
   own_lists = [Text(list[..]), list_beside(publisher)]
   barred = mirrors.filter(mirror => not own_lists.any(own => is_list_of(mirror, own)))
   Client { ..Client.new([list, publisher], waits_if_busy), barred }
-}
-
-fn list_beside(file: Url) -> Text { file[..].cut('#').0.cut('?').0 + ".blocks" }
-
-// Whether `url` is the file's address with .blocks added, ignoring any query.
-fn is_list_of(file: Url, url: Str) -> Bool {
-  decoded_path_at(file.origin(), url) is some(path)
-    and decoded_path_at(file.origin(), list_beside(file)) == path
-}
-
-expect is_list_of("http://Example.com:80/~a/file?b", "http://example.com/%7Ea/file.blocks?c")
-expect not is_list_of("http://example.com/file", "http://example.com/a/file.blocks")
-expect not is_list_of("http://example.com/file", "http://example.com:81/file.blocks")
-
-fn decoded_path_at(origin: Url, url: Str) -> List<u8>? {
-  path_and_query = try path_at(origin, url)
-  path = path_and_query.cut('?').0.bytes
-  path.percent_decode() else copy path
 }
 
 // Where a response's redirects end, even if the last one wasn't followed.
@@ -98,25 +80,11 @@ pub fn Client.give_up(edit self, address: Url, answer: busy.Answer) {
 
   @given_up.push(address[..])
   @given_up.push(answer.from)
-  @origins.retain(origin => path_at(origin, answer.from) is none)
+  @origins.retain(origin => not is_at(origin, answer.from))
 }
 
 pub fn Client.has_given_up(self, address: Url) -> Bool {
-  @given_up.any(url => is_same(address, url))
-}
-
-fn is_same(address: Url, url: Str) -> Bool {
-  path_at(address.origin(), url) is some(path) and path_at(address.origin(), address) == path
-}
-
-expect is_same("http://Example.com:80/file?a", "http://example.com/file?a")
-expect not is_same("http://example.com/file?a", "http://example.com/file?b")
-expect not is_same("http://example.com/file", "http://example.com:81/file")
-
-// Returns a URL's path and query if it's at this origin, however the host and port are spelled.
-fn path_at(origin: Url, url: Str) -> Text? {
-  destination = net.check_allowed_url([origin], url) catch _ { return none }
-  destination.path_and_query
+  @given_up.any(url => is_same_request(address, url))
 }
 
 fn Client.send(self, address: Url, request: web.Request) -> web.SendResult
@@ -248,8 +216,8 @@ pub fn stated_length(publisher: Url, mirrors: [Url]) -> Int? {
   :response(response) = outcome else return none
 
   // A redirect can't leave the publisher's server, but a mirror may be on that server too.
-  is_from_mirror = response.url != publisher[..]
-    and mirrors.any(url => url[..].cut('?').0 == response.url.cut('?').0)
+  is_from_mirror =
+    response.url != publisher[..] and mirrors.any(mirror => is_spelled_alike(mirror, response.url))
   is_from_cache = (response.header("age") else "0") != "0"
   is_encoded =
     not (response.header("content-encoding") else "identity").equals_no_case_ascii("identity")
