@@ -22,11 +22,11 @@ const no_cache = ("cache-control", "no-cache")
 
 const max_redirects = 5
 
-// Why a request didn't give what it should have.
-pub data Fault { reason: Text }
+// Why a request didn't give what it should have. `is_final` means that the list gets no more tries.
+pub data Fault { reason: Text, is_final: Bool = false }
 
 pub const too_busy = Fault { reason: "it's busy for too long" }
-const from_mirror = Fault { reason: "it was redirected to a mirror" }
+const from_mirror = Fault { reason: "it was redirected to a mirror", is_final: true }
 
 // How long a try may take over this many bytes. A server that drips them is never silent, and could
 // otherwise hold up an update for weeks.
@@ -87,54 +87,59 @@ pub fn Client.has_given_up(self, address: Url) -> Bool {
   @given_up.any(url => is_same_request(address, url))
 }
 
+// A response after which the request mustn't be sent again, whatever its status.
+type Stop = mirrors_list | busy(busy.Answer)
+
+// Sends a request, and sends it again after a wait if it gets no answer or a passing error.
 fn Client.send(self, address: Url, request: web.Request) -> web.SendResult
     fails Fault | busy.Answer {
   redirecting = web.Request { ..request, max_redirects }
   retry = web.Retry { max_attempts: 3, first_delay: 1s, statuses: [429, 500, 502, 503, 504] }
-  var busy_answer: busy.Answer? = none, refusal: Fault? = none
+  var stop: Stop? = none
   outcome = web.with_retries(redirecting, retry, () => {
-    @send_once(address, redirecting) catch e {
-      match e {
-        busy.Answer(answer) => busy_answer = answer
-        Fault(fault) => refusal = fault
-      }
+    attempt = @send_once(address, redirecting)
+    stop = @stop_for(attempt)
 
-      :canceled(none)  // An attempt can't fail, but this result ends the retries.
-    }
+    // An attempt can't fail, but :canceled ends the retries.
+    if stop is none { @undo_truncate_body(attempt) } else { :canceled(none) }
   })
 
-  if busy_answer is some(answer) { fail answer }
-  if refusal is some(fault) { fail fault }
-  outcome
+  match stop {
+    none => outcome
+    some(:mirrors_list) => fail from_mirror
+    some(:busy(answer)) => fail answer
+  }
 }
 
-fn Client.send_once(self, address: Url, request: web.Request) -> web.SendResult
-    fails Fault | busy.Answer {
-  // A mirror may share its server with an address that was given up. Then it can't redirect.
-  may_redirect = @origins.has(address.origin())
-  allowed: List<Url> = if may_redirect { @origins } else { [address.origin()] }
-  sent = web.Request {
-    ..request,
-    max_redirects: if may_redirect { request.max_redirects } else { 0 },
-    truncate_body: @waits_if_busy,  // Otherwise an error page that breaks off hides its headers.
+fn Client.send_once(self, address: Url, request: web.Request) -> web.SendResult {
+  (allowed, most_redirects) = @redirects_from(address)
+
+  // Without `truncate_body`, a busy answer whose page breaks off would hide its headers.
+  sent = web.Request { ..request, max_redirects: most_redirects, truncate_body: @waits_if_busy }
+  web.send_listed(allowed, web.full_url(address), sent) catch e { :invalid("{e}") }
+}
+
+// Returns the origins that a request may reach, and how often it may be redirected. A mirror that
+// shares its server with an address that was given up is still asked, but can't redirect.
+fn Client.redirects_from(self, address: Url) -> (List<Url>, Int) {
+  if @origins.has(address.origin()) { (@origins, max_redirects) } else { ([address.origin()], 0) }
+}
+
+// A mirror's list comes first, so that a busy answer from there isn't waited for.
+fn Client.stop_for(self, attempt: web.SendResult) -> Stop? {
+  :response(response) = attempt else return none
+  if @barred.any(mirror => is_list_of(mirror, end_of_redirects(response))) { return :mirrors_list }
+  if not @waits_if_busy { return none }
+  :busy(try busy.answer_in(response, Clock.now()))
+}
+
+// An error page that broke off, and is no busy answer, is the fault that it would otherwise be.
+fn Client.undo_truncate_body(self, take attempt: web.SendResult) -> web.SendResult {
+  if @waits_if_busy and attempt is :response(page) and page.status >= 400 and page.truncated {
+    return :truncated(page.status, :ended_early)
   }
 
-  outcome = web.send_listed(allowed, web.full_url(address), sent) catch e { :invalid("{e}") }
-  if outcome is :response(response)
-      and @barred.any(mirror => is_list_of(mirror, end_of_redirects(response))) {
-    fail from_mirror
-  }
-
-  if @waits_if_busy and outcome is :response(response) {
-    if busy.answer_in(response, Clock.now()) is some(answer) { fail answer }
-
-    // Any other such page is the fault that it would be without `truncate_body`.
-    if response.status >= 400 and response.truncated {
-      return :truncated(response.status, :ended_early)
-    }
-  }
-
-  outcome
+  attempt
 }
 
 fn Client.open(self, address: Url, request: web.Request) -> web.Call fails Fault | busy.Answer {
@@ -159,7 +164,7 @@ pub fn Client.fetch_list(self, address: Url) -> BlockList fails Fault {
     return busy.wait_out(() => @try_list(address)) catch e {
       match e {
         busy.Answer(_) => fail too_busy
-        Fault(fault) => if fault != from_mirror and retries.wait() { continue } else { fail fault }
+        Fault(fault) => if not fault.is_final and retries.wait() { continue } else { fail fault }
       }
     }
   }
