@@ -8,6 +8,7 @@ import tasks
 import ./block_list { Block, BlockList }
 import ./busy
 import ./remote { Fault }
+import ./remote_range
 
 pub type Servers = List<Url> where it.size > 0
 
@@ -22,7 +23,7 @@ pub type Download {
   list: read BlockList,
   servers: read Servers,
   current: Size = 0,
-  open: remote.Range? = none,
+  open: remote_range.Range? = none,
   is_fruitless: List<Bool>,
 }
   claim @current < @servers.size and @is_fruitless.size == @servers.size
@@ -36,7 +37,7 @@ pub fn Download.new(take client: remote.Client, list: BlockList, servers: Server
 pub fn Download.block(edit self, index: Size, end: Size) -> Block fails Unavailable {
   require index < end <= @list.blocks.size
   claim if succeeds { @list.has_block(index, result) }
-  claim before remote.Client.open_range(_, address, from, to, _, _) {
+  claim before remote_range.open(_, address, from, to, _, _) {
     (old @servers).has(address)
       and from == (old @list).offset_of(index)
       and to == (old @list).offset_of(end)
@@ -50,10 +51,8 @@ pub fn Download.block(edit self, index: Size, end: Size) -> Block fails Unavaila
 
   // Nothing is asked for until each busy answer so far has been waited for in full, or its server
   // has been given up. Such a server isn't asked again.
-  claim before remote.Client.open_range(_, _, _, _, _, _) { has_obeyed_each_busy_answer() }
-  claim before remote.Client.open_range(client, address, _, _, _, _) {
-    not client.has_given_up(address)
-  }
+  claim before remote_range.open(_, _, _, _, _, _) { has_obeyed_each_busy_answer() }
+  claim before remote_range.open(client, address, _, _, _, _) { not client.has_given_up(address) }
 
   claim @client.waits_if_busy == (old @client).waits_if_busy
   claim if not (old @client).waits_if_busy {
@@ -62,7 +61,7 @@ pub fn Download.block(edit self, index: Size, end: Size) -> Block fails Unavaila
 
   // By then it has read from each response that it accepted, and none had the block.
   claim if fails {
-    after remote.Client.open_range returned _ { remote.Range.read called }
+    after remote_range.open returned _ { remote_range.Range.read called }
   }
 
   claim if fails { has_read_only_wrong_bytes(@list, index) }
@@ -133,18 +132,18 @@ fn next_server(current: Size, tries: [Int], is_fruitless: [Bool]) -> Size? {
 }
 
 pub spec fn is_asked_or_too_busy(server: Url) -> Bool {
-  remote.Client.open_range(address: server) called
+  remote_range.open(address: server) called
     or remote.Client.has_given_up(address: server) returned true
 }
 
 spec fn has_obeyed_each_busy_answer() -> Bool {
-  after remote.Client.open_range(_, server) failed busy.Answer(answer) {
+  after remote_range.open(_, server) failed busy.Answer(answer) {
     busy.wait_for(answer) returned true or remote.Client.give_up(_, server, answer) called
   }
 }
 
 spec fn has_read_only_wrong_bytes(list: BlockList, index: Int) -> Bool {
-  every remote.Range.read(_, size) returned bytes {
+  every remote_range.Range.read(_, size) returned bytes {
     size == list.size_of(index) and sha256.sha256_of(bytes) != list.blocks[index].sha256
   }
 }
@@ -164,11 +163,12 @@ fn Download.try_block(edit self, index: Size, end: Size, is_fresh: Bool) -> Bloc
   block
 }
 
-fn Download.open_range(self, first: Size, end: Size, is_fresh: Bool) -> remote.Range
+fn Download.open_range(self, first: Size, end: Size, is_fresh: Bool) -> remote_range.Range
     fails Fault | busy.Answer {
   require first < end <= @list.blocks.size
 
-  @client.open_range(
+  remote_range.open(
+    @client,
     @servers[@current],
     @list.offset_of(first),
     @list.offset_of(end),

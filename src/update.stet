@@ -10,6 +10,8 @@ import ./old_file { OldFile }
 import ./own_files
 import ./plan
 import ./remote
+import ./remote_length
+import ./remote_list
 import ./search
 
 pub data Job {
@@ -39,8 +41,8 @@ pub fn run(job: Job, edit kept_bytes: Size) -> Totals {
   ]
   claim never uses network except [
     web.Http.close,
-    remote.Client.fetch_list,
-    remote.stated_length,
+    remote_list.fetch,
+    remote_length.ask,
     Download.block,
   ]
 
@@ -48,12 +50,12 @@ pub fn run(job: Job, edit kept_bytes: Size) -> Totals {
   claim before own_files.of(path) { path == job.file }
   claim own_files.of.calls.size <= 1
   claim before lock.acquire(own) { is_the_updates(own) }
-  claim before remote.Client.fetch_list(_, _) { lock.acquire returned _ }
+  claim before remote_list.fetch(_, _, _, _) { lock.acquire returned _ }
 
   // What's kept is beside that file too, and is changed only under the lock. Without `resumes` it's
   // only discarded, and otherwise it's left alone until the list has come.
   claim before Kept.find_blocks(kept, list) {
-    is_the_updates(kept.own) and last remote.Client.fetch_list returned list
+    is_the_updates(kept.own) and last remote_list.fetch returned list
   }
 
   claim before Kept.add(kept, _, _, _) { is_the_updates(kept.own) }
@@ -64,21 +66,17 @@ pub fn run(job: Job, edit kept_bytes: Size) -> Totals {
   }
 
   // An update has one list, which is the publisher's, and saves that edition once.
-  claim before remote.Client.fetch_list(_, address) { address == job.list }
-  claim remote.Client.fetch_list.calls.size <= 1 and new_file.save.calls.size <= 1
+  claim before remote_list.fetch(address, publisher, _, _) {
+    address == job.list and publisher == job.servers[0]
+  }
+
+  claim before remote_length.ask(_, _) { remote_list.fetch returned _ }
+  claim before Download.block(_, _, _) { remote_list.fetch returned _ }
+  claim remote_list.fetch.calls.size <= 1 and new_file.save.calls.size <= 1
   claim before new_file.save(own, replaced, list, _, _) {
     is_the_updates(own)
       and (any old_file.open(_, name) returned opened { name == own.target and opened == replaced })
-      and last remote.Client.fetch_list returned list
-  }
-
-  // Until it has that list, a request and its redirects can reach only the publisher's servers.
-  claim before web.send_listed(allowed, address) {
-    if remote.Client.fetch_list never returned _ {
-      address == web.full_url(job.list) and every origin in allowed {
-        origin == job.list.origin() or origin == job.servers[0].origin()
-      }
-    }
+      and last remote_list.fetch returned list
   }
 
   // The plan is the right one for what the search found, and for the gap that was asked for.
@@ -112,18 +110,18 @@ pub fn run(job: Job, edit kept_bytes: Size) -> Totals {
   }
 
   // With nothing to download, the publisher is asked once, and another length stops the save.
-  claim remote.stated_length.calls.size <= 1
-  claim before remote.stated_length(address, _) { address == job.servers[0] }
+  claim remote_length.ask.calls.size <= 1
+  claim before remote_length.ask(address, _) { address == job.servers[0] }
   claim before new_file.save(_, _, list, pieces, _) {
     (any piece in pieces.pieces { piece.source is :server })
-      or any remote.stated_length returned stated { stated is none or stated == list.length }
+      or any remote_length.ask returned stated { stated is none or stated == list.length }
   }
 
   claim if fails StaleList(stale) {
     new_file.save never called
       and stale.stated != stale.listed
-      and (any remote.stated_length returned stated { stated == stale.stated })
-      and any remote.Client.fetch_list returned list { list.length == stale.listed }
+      and (any remote_length.ask returned stated { stated == stale.stated })
+      and any remote_list.fetch returned list { list.length == stale.listed }
   }
 
   // Only blocks that the plan downloads are asked for, and a kept one that turns out to be wrong.
@@ -167,8 +165,15 @@ pub fn run(job: Job, edit kept_bytes: Size) -> Totals {
   var kept = Kept.new(own, old_copy)
   if not job.resumes { kept.discard() }
 
-  publisher = remote.Client.for_list(job.list, job.servers[0], job.servers[1..], job.waits_if_busy)
-  list = publisher.fetch_list(job.list) catch fault { fail NoList { fault } }
+  list = remote_list.fetch(
+    job.list,
+    job.servers[0],
+    job.servers[1..],
+    job.waits_if_busy,
+  ) catch fault {
+    fail NoList { fault }
+  }
+
   own.fail_if_replaced(old_copy)
   kept.find_blocks(list)
   in_old_file = search.find_blocks(list, old_copy)
@@ -191,7 +196,7 @@ pub fn run(job: Job, edit kept_bytes: Size) -> Totals {
 
   // A range would show that the publisher's file has another length, but none will be asked for.
   if planned.pieces.all(piece => piece.source is not :server) {
-    if remote.stated_length(job.servers[0], job.servers[1..]) is some(stated)
+    if remote_length.ask(job.servers[0], job.servers[1..]) is some(stated)
         and stated != list.length {
       fail StaleList { listed: list.length, stated }
     }
