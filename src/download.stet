@@ -9,27 +9,26 @@ import ./block_list { Block, BlockList }
 import ./busy
 import ./remote { Fault }
 import ./remote_range
+import ./rotation { Rotation }
 
 pub type Servers = List<Url> where it.size > 0
 
 // No server gave the block at this offset.
 pub data Unavailable { offset: Size }
 
-// `current` is the server that's asked first, which is the one that last gave a good block. `open`
-// is its response that the next block will come from, if one is under way. `is_fruitless` says
-// of each server whether its last try brought no good block.
+// `open` is the current server's response that the next block will come from, if one is under way.
+// It stays open only once it has brought a good block.
 pub type Download {
   pub readonly client: remote.Client,
   list: read BlockList,
   servers: read Servers,
-  current: Size = 0,
+  rotation: Rotation,
   open: remote_range.Range? = none,
-  is_fruitless: List<Bool>,
 }
-  claim @current < @servers.size and @is_fruitless.size == @servers.size
+  claim @rotation.failed_tries.size == @servers.size
 
 pub fn Download.new(take client: remote.Client, list: BlockList, servers: Servers) -> Download {
-  Download { client, list, servers, is_fruitless: List.filled(servers.size, false) }
+  Download { client, list, servers, rotation: Rotation.new(servers.size) }
 }
 
 // Returns a block of the range that ends before block `end`. Ask for a range's blocks in order, and
@@ -67,68 +66,42 @@ pub fn Download.block(edit self, index: Size, end: Size) -> Block fails Unavaila
   claim if fails { has_read_only_wrong_bytes(@list, index) }
 
   offset = @list.offset_of(index)
-  var tries: List<Int> = List.filled(@servers.size, 0)
+  @rotation.start_block()
   loop {
     invariant has_read_only_wrong_bytes(@list, index)
-    invariant tries.size == @servers.size and tries[@current] < remote.max_tries
+    invariant @rotation.failed_tries[@rotation.current] < remote.max_tries
     invariant if @open is not none {
-      every count in tries { count == 0 }
+      every count in @rotation.failed_tries { count == 0 }
     }
 
     // A server's first try may have been the rest of a response that was under way.
     invariant every at, server in @servers {
-      if tries[at] > 1 { is_asked_or_too_busy(server) }
+      if @rotation.failed_tries[at] > 1 { is_asked_or_too_busy(server) }
     }
 
-    // A server's first try may come from a cache, but that may be why it failed.
-    is_fresh = tries[@current] > 0
-    tries[@current] += 1
-    @is_fruitless[@current] = @open is none
-    server = @servers[@current]
-    if @open is none and @client.has_given_up(server) {
-      @current = next_server(@current, tries, @is_fruitless) else break
-      continue
-    }
-
-    limit = remote.time_allowed(@list.size_of(index))
-    return busy.wait_out(() => {
-      remote.in_time(limit, () => @try_block(index, end, is_fresh))
-    }) catch e {
-      if is_interrupted() { break }
-      fault = match e {
-        Fault(fault) => fault
-        busy.Answer(answer) => {
-          @client.give_up(server, answer)
-          remote.too_busy
+    server = @servers[@rotation.current]
+    is_under_way = @open is not none
+    if is_under_way or not @client.has_given_up(server) {
+      {
+        return @try_block(index, end)
+      } catch e {
+        if is_interrupted() { break }
+        fault = match e {
+          Fault(fault) => fault
+          busy.Answer(answer) => {
+            @client.give_up(server, answer)
+            remote.too_busy
+          }
         }
-      }
 
-      Log.line("blockfetch: {server}, at byte {offset}: {unquoted_line(fault.reason)}")
-      @current = next_server(@current, tries, @is_fruitless) else break
-      continue
+        Log.line("blockfetch: {server}, at byte {offset}: {unquoted_line(fault.reason)}")
+      }
     }
+
+    if not @rotation.move_on(had_brought_block: is_under_way) { break }
   }
 
   fail Unavailable { offset }
-}
-
-// Returns the next in turn that has a try left at this block, which may be `current` again.
-fn next_server(current: Size, tries: [Int], is_fruitless: [Bool]) -> Size? {
-  require current < tries.size, is_fruitless.size == tries.size
-
-  // A block is given up only when every server has had its three tries.
-  claim (result is none) == every count in tries { count >= 3 }
-  claim if result is some(next) { next < tries.size and tries[next] < 3 }
-
-  // A server whose last try brought nothing is passed over while there's any other kind to ask.
-  claim if result is some(next) and is_fruitless[next] {
-    every at, count in tries { is_fruitless[at] or count >= 3 }
-  }
-
-  List
-    .filled_by(tries.size, at => Size(at))
-    .filter(at => tries[at] < remote.max_tries)
-    .min_by(at => (is_fruitless[at], (at - current - 1).floor_mod(tries.size)))
 }
 
 pub spec fn is_asked_or_too_busy(server: Url) -> Bool {
@@ -148,28 +121,36 @@ spec fn has_read_only_wrong_bytes(list: BlockList, index: Int) -> Bool {
   }
 }
 
-fn Download.try_block(edit self, index: Size, end: Size, is_fresh: Bool) -> Block
-    fails Fault | busy.Answer {
+// One try at the current server. It starts afresh, with all of its time, after each busy answer.
+fn Download.try_block(edit self, index: Size, end: Size) -> Block fails Fault | busy.Answer {
   require index < end <= @list.blocks.size
 
-  var range = @open.take() else @open_range(index, end, is_fresh)
+  limit = remote.time_allowed(@list.size_of(index))
+  busy.wait_out(() => remote.in_time(limit, () => @read_block(index, end)))
+}
+
+fn Download.read_block(edit self, index: Size, end: Size) -> Block fails Fault | busy.Answer {
+  require index < end <= @list.blocks.size
+
+  var range = @open.take() else @open_range(index, end)
   block = Block.new(range.read(@list.size_of(index)))
   if not @list.has_block(index, block) {
     fail Fault { reason: "it sent a block that's damaged or from another edition" }
   }
 
-  @is_fruitless[@current] = false
   if index + 1 < end { @open = range } else { range.finish() }
   block
 }
 
-fn Download.open_range(self, first: Size, end: Size, is_fresh: Bool) -> remote_range.Range
+fn Download.open_range(self, first: Size, end: Size) -> remote_range.Range
     fails Fault | busy.Answer {
   require first < end <= @list.blocks.size
 
+  // A server's first try may come from a cache, but that may be why it failed.
+  is_fresh = not @rotation.is_first_try()
   remote_range.open(
     @client,
-    @servers[@current],
+    @servers[@rotation.current],
     @list.offset_of(first),
     @list.offset_of(end),
     @list.length,
