@@ -69,22 +69,23 @@ fn make_job(url: cli.Setting, file: Path, options: UpdateOptions) -> update.Job 
       and result.join_gap == options.join_gap
       and result.resumes == not options.no_resume
       and result.waits_if_busy == options.wait_if_busy
-      and result.servers.size == 1 + options.mirrors.size
+      and result.mirrors.size == options.mirrors.size
   }
 
-  server = parse_url(url, "URL")
+  publisher = parse_url(url, "URL")
   list = if options.list is some(given) {
     parse_url(given, "--list")
   } else {
-    default_list_url(server)
+    default_list_url(publisher)
   }
 
-  var servers: List<Url> = [server]
-  for mirror in options.mirrors { servers.push(parse_url(mirror, "--mirror")) }
+  var mirrors = List<Url>()
+  for mirror in options.mirrors { mirrors.push(parse_url(mirror, "--mirror")) }
   update.Job {
     file,
     list,
-    servers,
+    publisher,
+    mirrors,
     join_gap: options.join_gap,
     resumes: not options.no_resume,
     waits_if_busy: options.wait_if_busy,
@@ -100,7 +101,7 @@ fn run_update(job: update.Job) -> u8 {
   claim (result == 0) == (update.run returned _)
   claim if result == 0 {
     any update.run returned totals {
-      Console.print.calls.size == if totals.kept > 0 { 2 } else { 1 }
+      Console.print.calls.size == if totals.reused_from_kept > 0 { 2 } else { 1 }
     }
   }
 
@@ -109,15 +110,15 @@ fn run_update(job: update.Job) -> u8 {
       if Console.print.calls.size == 0 {
         line == "reused {totals.reused} bytes, downloaded {totals.downloaded} bytes"
       } else {
-        line == "{totals.kept} of the reused bytes were kept from an earlier update"
+        line == "{totals.reused_from_kept} of the reused bytes were kept from an earlier update"
       }
     }
   }
 
   // The pool is quiet because each failed request is reported in this program's own words.
   with Http = client.new_pool(quiet: true) {
-    var kept_bytes: Size = 0
-    totals = update.run(job, edit kept_bytes) catch e {
+    var newly_kept: Size = 0
+    totals = update.run(job, edit newly_kept) catch e {
       exit_code = match e {
         _ if tasks.is_canceled() => io.report(not_available, "blockfetch: interrupted")
         lock.AlreadyHeld(_) =>
@@ -148,16 +149,18 @@ fn run_update(job: update.Job) -> u8 {
         io.Error(reason) => io.report(file_failed, "blockfetch: {reason}")
       }
 
-      if kept_bytes > 0 {
-        Log.line("blockfetch: kept {kept_bytes} downloaded bytes for the next update")
+      if newly_kept > 0 {
+        Log.line("blockfetch: kept {newly_kept} downloaded bytes for the next update")
       }
 
       return exit_code
     }
 
     Console.print("reused {totals.reused} bytes, downloaded {totals.downloaded} bytes")
-    if totals.kept > 0 {
-      Console.print("{totals.kept} of the reused bytes were kept from an earlier update")
+    if totals.reused_from_kept > 0 {
+      Console.print(
+        "{totals.reused_from_kept} of the reused bytes were kept from an earlier update"
+      )
     }
 
     0

@@ -9,16 +9,16 @@ import ./old_file { OldFile }
 import ./own_files { OwnFiles }
 import ./plan { Piece, Plan }
 
-// Bytes of the new file, by where they came from. `kept` is the part of `reused` that came from
-// what's kept.
-pub data Totals { reused: Size = 0, downloaded: Size = 0, kept: Size = 0 }
+// Bytes of the new file, by where they came from. `reused_from_kept` is a part of `reused`.
+pub data Totals { reused: Size = 0, downloaded: Size = 0, reused_from_kept: Size = 0 }
 
 // Each byte of the file is counted once, and by where its piece comes from, except that a kept
 // block that was lost counts as downloaded.
 pub spec fn Totals.is_right(self, list: BlockList, plan: Plan) -> Bool {
   @reused + @downloaded == list.length
-    and @downloaded + @kept == bytes_to_download(list, plan.pieces) + bytes_kept(list, plan.pieces)
-    and is_all_but_lost(@kept, bytes_kept(list, plan.pieces))
+    and @downloaded + @reused_from_kept
+      == bytes_to_download(list, plan.pieces) + bytes_kept(list, plan.pieces)
+    and is_all_but_lost(@reused_from_kept, bytes_kept(list, plan.pieces))
 }
 
 spec fn is_all_but_lost(used: Int, planned: Int) -> Bool {
@@ -124,11 +124,11 @@ fn assemble<E>(
     invariant whole.has_input(written) and has_written(written) and Writer.add never failed
     invariant written.size == out.position()
     invariant written.size == totals.reused + totals.downloaded
-    invariant totals.downloaded + totals.kept
+    invariant totals.downloaded + totals.reused_from_kept
       == bytes_to_download(list, plan.pieces[..at]) + bytes_kept(list, plan.pieces[..at])
-    invariant is_all_but_lost(totals.kept, bytes_kept(list, plan.pieces[..at]))
+    invariant is_all_but_lost(totals.reused_from_kept, bytes_kept(list, plan.pieces[..at]))
 
-    spec earlier = totals.downloaded + totals.kept
+    spec earlier = totals.downloaded + totals.reused_from_kept
     spec earlier_kept = bytes_kept(list, plan.pieces[..at])
     for index in piece.first..piece.end {
       invariant Writer.add.calls.size == index
@@ -136,7 +136,7 @@ fn assemble<E>(
       invariant whole.has_input(written) and has_written(written) and Writer.add never failed
       invariant written.size == out.position()
       invariant written.size == totals.reused + totals.downloaded
-      invariant totals.downloaded + totals.kept
+      invariant totals.downloaded + totals.reused_from_kept
         == earlier
           + if piece.source is :old_file(_) {
             0
@@ -145,7 +145,7 @@ fn assemble<E>(
           }
 
       invariant is_all_but_lost(
-        totals.kept,
+        totals.reused_from_kept,
         earlier_kept
           + if piece.source is :kept { written.size - list.offset_of(piece.first) } else { 0 },
       )
@@ -163,7 +163,7 @@ fn assemble<E>(
       whole.add(block.bytes)
       spec written += block.bytes
 
-      if source is :kept { totals.kept += block.bytes.size }
+      if source is :kept { totals.reused_from_kept += block.bytes.size }
       match source {
         :old_file(_) | :kept => totals.reused += block.bytes.size
         :server => totals.downloaded += block.bytes.size

@@ -17,19 +17,24 @@ import ./search
 pub data Job {
   file: Path,
   list: Url,
-  servers: download.Servers,  // the publisher, and then the mirrors
-  join_gap: Size,             // the most bytes between two missing ranges that one request covers
-  resumes: Bool,              // whether downloaded blocks are kept, and kept ones are used
-  waits_if_busy: Bool,        // whether a server that says when to come back is waited for
+  publisher: Url,
+  mirrors: List<Url>,
+  join_gap: Size,       // the most bytes between two missing ranges that one request covers
+  resumes: Bool,        // whether downloaded blocks are kept, and kept ones are used
+  waits_if_busy: Bool,  // whether a server that says when to come back is waited for
 }
+
+// In the order that they're asked.
+fn Job.servers(self) -> download.Servers { [@publisher] + @mirrors }
 
 pub data NoList { fault: remote.Fault }
 
 // The list is for a file of `listed` bytes, and the publisher says that its file has `stated`.
 pub data StaleList { listed: Size, stated: Int }
 
-// `kept_bytes` counts the downloaded bytes that it keeps, which stay only if it fails.
-pub fn run(job: Job, edit kept_bytes: Size) -> Totals {
+// `newly_kept` counts the bytes that this update adds to the kept file, which stay only if it
+// fails.
+pub fn run(job: Job, edit newly_kept: Size) -> Totals {
   claim never uses files except [
     files.read,
     own_files.of,
@@ -67,7 +72,7 @@ pub fn run(job: Job, edit kept_bytes: Size) -> Totals {
 
   // An update has one list, which is the publisher's, and saves that edition once.
   claim before remote_list.fetch(address, publisher, _, _) {
-    address == job.list and publisher == job.servers[0]
+    address == job.list and publisher == job.publisher
   }
 
   claim before remote_length.ask(_, _) { remote_list.fetch returned _ }
@@ -111,7 +116,7 @@ pub fn run(job: Job, edit kept_bytes: Size) -> Totals {
 
   // With nothing to download, the publisher is asked once, and another length stops the save.
   claim remote_length.ask.calls.size <= 1
-  claim before remote_length.ask(address, _) { address == job.servers[0] }
+  claim before remote_length.ask(address, _) { address == job.publisher }
   claim before new_file.save(_, _, list, pieces, _) {
     (any piece in pieces.pieces { piece.source is :server })
       or any remote_length.ask returned stated { stated is none or stated == list.length }
@@ -138,7 +143,7 @@ pub fn run(job: Job, edit kept_bytes: Size) -> Totals {
   // One bad server can't stop an update: a block is given up only after every server was asked,
   // or was given up as too busy.
   claim if fails download.Unavailable and download.is_interrupted never returned true {
-    every server in job.servers { download.is_asked_or_too_busy(server) }
+    every server in job.servers() { download.is_asked_or_too_busy(server) }
   }
 
   // Without the option, no server is waited for or given up as too busy.
@@ -162,22 +167,17 @@ pub fn run(job: Job, edit kept_bytes: Size) -> Totals {
   own = own_files.of(job.file)
   _lock = lock.acquire(own)
   old_copy = old_file.open(own.folder, own.target)
-  var kept = Kept.new(own, old_copy)
-  if not job.resumes { kept.discard() }
+  var kept_file = Kept.new(own, old_copy)
+  if not job.resumes { kept_file.discard() }
 
-  list = remote_list.fetch(
-    job.list,
-    job.servers[0],
-    job.servers[1..],
-    job.waits_if_busy,
-  ) catch fault {
+  list = remote_list.fetch(job.list, job.publisher, job.mirrors, job.waits_if_busy) catch fault {
     fail NoList { fault }
   }
 
   own.fail_if_replaced(old_copy)
-  kept.find_blocks(list)
+  kept_file.find_blocks(list)
   in_old_file = search.find_blocks(list, old_copy)
-  places = plan.Places { in_old_file, in_kept: kept.places }
+  places = plan.Places { in_old_file, in_kept: kept_file.places }
   planned = plan.make(places, list.block_size, job.join_gap)
   proof plan_wastes_little(planned, places, list, job.join_gap)
 
@@ -189,21 +189,21 @@ pub fn run(job: Job, edit kept_bytes: Size) -> Totals {
     every contents: List<u8> {
       if searched.holds(contents) {
         search.has_found_all(in_old_file, contents, list)
-          or search.has_found_all(kept.places, contents, list)
+          or search.has_found_all(kept_file.places, contents, list)
       }
     }
   }
 
   // A range would show that the publisher's file has another length, but none will be asked for.
   if planned.pieces.all(piece => piece.source is not :server) {
-    if remote_length.ask(job.servers[0], job.servers[1..]) is some(stated)
-        and stated != list.length {
+    if remote_length.ask(job.publisher, job.mirrors) is some(stated) and stated != list.length {
       fail StaleList { listed: list.length, stated }
     }
   }
 
-  client = remote.Client.new(job.servers + [job.list], job.waits_if_busy)
-  var missing = Download.new(client, list, job.servers)
+  servers = job.servers()
+  client = remote.Client.new(servers + [job.list], job.waits_if_busy)
+  var downloader = Download.new(client, list, servers)
   totals = new_file.save(own, old_copy, list, planned, (piece, index) => {
     // A block really comes from where its piece says, which is how it's counted.
     claim if piece.source is :server {
@@ -229,11 +229,11 @@ pub fn run(job: Job, edit kept_bytes: Size) -> Totals {
 
     match piece.source {
       :server => {
-        block = missing.block(index, piece.end)
-        if kept.add(list, index, block) { kept_bytes += block.bytes.size }
+        block = downloader.block(index, piece.end)
+        if kept_file.add(list, index, block) { newly_kept += block.bytes.size }
         block
       }
-      :kept => kept.read(list, index)
+      :kept => kept_file.read(list, index)
       :old_file(offset) => {
         var bytes = List.filled(list.size_of(index), u8(0))
         old_copy.read(offset, edit bytes)
@@ -242,7 +242,7 @@ pub fn run(job: Job, edit kept_bytes: Size) -> Totals {
     }
   })
 
-  kept.discard()
+  kept_file.discard()
   totals
 }
 
