@@ -8,11 +8,10 @@ import ./lock
 import ./new_file { Totals }
 import ./old_file { OldFile }
 import ./own_files
-import ./plan
 import ./remote
 import ./remote_length
 import ./remote_list
-import ./search
+import ./reuse
 
 pub data Job {
   file: Path,
@@ -40,7 +39,7 @@ pub fn run(job: Job, edit newly_kept: Size) -> Totals {
     own_files.of,
     lock.acquire,
     new_file.save,
-    Kept.find_blocks,
+    reuse.make_plan,
     Kept.add,
     Kept.discard,
   ]
@@ -59,7 +58,7 @@ pub fn run(job: Job, edit newly_kept: Size) -> Totals {
 
   // What's kept is beside that file too, and is changed only under the lock. Without `resumes` it's
   // only discarded, and otherwise it's left alone until the list has come.
-  claim before Kept.find_blocks(kept, list) {
+  claim before reuse.make_plan(list, _, kept, _) {
     is_the_updates(kept.own) and last remote_list.fetch returned list
   }
 
@@ -79,38 +78,13 @@ pub fn run(job: Job, edit newly_kept: Size) -> Totals {
   claim before Download.block(_, _, _) { remote_list.fetch returned _ }
   claim remote_list.fetch.calls.size <= 1 and new_file.save.calls.size <= 1
   claim before new_file.save(own, replaced, list, _, _) {
-    is_the_updates(own)
-      and (any old_file.open(_, name) returned opened { name == own.target and opened == replaced })
-      and last remote_list.fetch returned list
+    is_the_updates(own) and is_old_file(replaced, own) and last remote_list.fetch returned list
   }
 
-  // The plan is the right one for what the search found, and for the gap that was asked for.
-  claim before new_file.save(_, _, list, pieces, _) {
-    any plan.make(given) returned _ {
-      pieces.is_right(given, list.block_size, job.join_gap)
-        and last search.find_blocks(searched, _, _) returned found
-        and searched == list
-        and found == given.in_old_file
-        and any Kept.find_blocks(kept, _) returned _ { kept.places == given.in_kept }
-    }
-  }
-
-  // What the old file holds is downloaded only in a small gap.
-  claim before new_file.save(_, _, list, pieces, _) {
-    any old_file.open(folder, name) returned old_copy {
-      (any own_files.of returned own { folder == own.folder and name == own.target })
-        and every contents: List<u8> {
-          if old_copy.holds(contents) { downloads_little(pieces, contents, list, job.join_gap) }
-        }
-    }
-  }
-
-  // So is what's kept, which is the other file that's searched.
-  claim before new_file.save(_, _, list, pieces, _) {
-    every search.find_blocks(_, searched, _) returned _ {
-      every contents: List<u8> {
-        if searched.holds(contents) { downloads_little(pieces, contents, list, job.join_gap) }
-      }
+  // It follows the plan for that list and that file, with the gap that was asked for.
+  claim before new_file.save(_, replaced, list, pieces, _) {
+    any reuse.make_plan(wanted, searched, _, join_gap) returned planned {
+      wanted == list and searched == replaced and join_gap == job.join_gap and planned == pieces
     }
   }
 
@@ -131,7 +105,7 @@ pub fn run(job: Job, edit newly_kept: Size) -> Totals {
 
   // Only blocks that the plan downloads are asked for, and a kept one that turns out to be wrong.
   claim before Download.block(_, index, end) {
-    any plan.make returned pieces {
+    any reuse.make_plan returned pieces {
       any piece in pieces.pieces {
         piece.first <= index < end == piece.end
           and (piece.source is :server
@@ -143,7 +117,8 @@ pub fn run(job: Job, edit newly_kept: Size) -> Totals {
   // One bad server can't stop an update: a block is given up only after every server was asked,
   // or was given up as too busy.
   claim if fails download.Unavailable and download.is_interrupted never returned true {
-    every server in job.servers() { download.is_asked_or_too_busy(server) }
+    download.is_asked_or_too_busy(job.publisher)
+      and every mirror in job.mirrors { download.is_asked_or_too_busy(mirror) }
   }
 
   // Without the option, no server is waited for or given up as too busy.
@@ -175,24 +150,7 @@ pub fn run(job: Job, edit newly_kept: Size) -> Totals {
   }
 
   own.fail_if_replaced(old_copy)
-  kept_file.find_blocks(list)
-  in_old_file = search.find_blocks(list, old_copy)
-  places = plan.Places { in_old_file, in_kept: kept_file.places }
-  planned = plan.make(places, list.block_size, job.join_gap)
-  proof plan_wastes_little(planned, places, list, job.join_gap)
-
-  prove every contents: List<u8> {
-    if old_copy.holds(contents) { search.has_found_all(in_old_file, contents, list) }
-  }
-
-  prove every search.find_blocks(_, searched, _) returned _ {
-    every contents: List<u8> {
-      if searched.holds(contents) {
-        search.has_found_all(in_old_file, contents, list)
-          or search.has_found_all(kept_file.places, contents, list)
-      }
-    }
-  }
+  planned = reuse.make_plan(list, old_copy, edit kept_file, job.join_gap)
 
   // A range would show that the publisher's file has another length, but none will be asked for.
   if planned.pieces.all(piece => piece.source is not :server) {
@@ -250,44 +208,8 @@ spec fn is_the_updates(own: own_files.OwnFiles) -> Bool {
   any own_files.of returned found { found == own }
 }
 
-spec fn downloads_little(
-  pieces: plan.Plan,
-  contents: [u8],
-  list: BlockList,
-  join_gap: Int,
-) -> Bool {
-  opaque
-
-  every piece in pieces.pieces {
-    if piece.source is :server { wastes_little(piece, contents, list, join_gap) }
+spec fn is_old_file(file: OldFile, own: own_files.OwnFiles) -> Bool {
+  any old_file.open(folder, name) returned opened {
+    folder == own.folder and name == own.target and opened == file
   }
-}
-
-proof fn plan_wastes_little(
-  pieces: plan.Plan,
-  places: plan.Places,
-  list: BlockList,
-  join_gap: Int,
-) {
-  require pieces.is_right(places, list.block_size, join_gap)
-  claim every contents: List<u8> {
-    if search.has_found_all(places.in_old_file, contents, list)
-        or search.has_found_all(places.in_kept, contents, list) {
-      downloads_little(pieces, contents, list, join_gap)
-    }
-  }
-}
-
-// The piece neither starts nor ends with a block that could be reused, and a run of those inside it
-// has at most `join_gap` bytes.
-spec fn wastes_little(piece: plan.Piece, contents: [u8], list: BlockList, join_gap: Int) -> Bool {
-  not search.can_reuse(contents, list, piece.first)
-    and not search.can_reuse(contents, list, piece.end - 1)
-    and every from in piece.first..piece.end {
-      every to in from..piece.end {
-        if every index in from..to { search.can_reuse(contents, list, index) } {
-          (to - from) * list.block_size <= join_gap
-        }
-      }
-    }
 }
