@@ -30,6 +30,9 @@ pub type Plan { pub readonly pieces: List<Piece>, pub readonly block_count: Size
   }
   claim runs_up_to(@pieces, @block_count)
 
+  // Only a download has more than one block.
+  claim every piece in @pieces { piece.source is :server or piece.end == piece.first + 1 }
+
 // Two missing ranges are joined if there are at most `join_gap` bytes between them.
 pub fn make(places: Places, block_size: BlockSize, join_gap: Size) -> Plan {
   claim result.is_right(places, block_size, join_gap)
