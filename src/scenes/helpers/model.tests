@@ -1,5 +1,5 @@
-// What an update should ask for and report, worked out slowly from the rules in NOTES.md. It shares
-// no code with the program.
+// What an update should ask for and report, worked out slowly from the rules in README.md and
+// NOTES.md. It shares no code with the program.
 import ./fake_servers { Manner }
 
 // The bytes from `start` up to `end`.
