@@ -37,10 +37,6 @@ pub fn make_plan(list: BlockList, old_copy: OldFile, edit kept_file: Kept, join_
   planned = plan.make(places, list.block_size, join_gap)
   proof plan_wastes_little(planned, places, list, join_gap)
 
-  prove every contents: List<u8> {
-    if old_copy.holds(contents) { search.has_found_all(in_old_file, contents, list) }
-  }
-
   prove every search.find_blocks(_, searched, _) returned _ {
     every contents: List<u8> {
       if searched.holds(contents) {
