@@ -12,7 +12,7 @@
    unless that mirror's redirect is refused because a server was too busy.
 6. No server can keep an update waiting without end, though a slow or busy one can make it take days.
 7. With `--wait-if-busy`, a request that got a busy answer isn't sent to that server again sooner than it
-   asked. So an hour's announced maintenance doesn't fail an update, unless it brings a new edition.
+   asked. So an hour's maintenance that's announced that way doesn't fail an update, unless it brings a new edition.
 8. Two updates of one file never run at once.
 9. An update changes only the file that it started on, and that file's own files beside it.
 10. An update never gives back access that I took away before its last look.
@@ -42,8 +42,8 @@
   never sends a whole block at once is of no use. One that ignores ranges serves only a range at the file's start.
 - Within a try, a request that gets no answer, a 429, 500, 502, 503 or 504 is sent up to three times.
 - A server may be silent for 30 seconds. A try has two minutes, and a second more for each whole KiB of the
-  block, or of the list that has come, counted after gzip is undone. A server that keeps within that is kept,
-  even if a mirror would be much quicker.
+  block, or of the list that has come, counted after gzip is undone. One that runs out is reported as
+  `it was too slow`. A server that keeps within the limit is kept, even if a mirror would be much quicker.
 - A server's first try at a block may come from a cache. Its later ones ask for a fresh copy, as the
   request for the list does. That header isn't passed on by a redirect to another server.
 - Redirects are followed, up to five, but only to servers that the command line names, and for the list
@@ -57,8 +57,8 @@
 - A date is measured from the answer's own `Date`, or by my clock if there's no readable one. After the wait,
   the same try starts afresh, with all of its time and its three sends.
 - A server is given up as soon as it asks for a wait that would end over six hours after that try's first busy
-  answer. For the list, the update fails. For a range, neither that address nor the one that it redirected to
-  is asked again, but another mirror on the same server is.
+  answer, and is reported as `it's busy for too long`. For the list, the update fails. For a range, neither that
+  address nor the one that it redirected to is asked again, but another mirror on the same server is.
 
 ### Files
 - A short last block is only looked for at a file's end, at its own offset, and after the block before it.

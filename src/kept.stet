@@ -105,7 +105,9 @@ fn Kept.search_and_trim(edit self, list: BlockList) fails Replaced | io.Error {
   @earlier = earlier
 
   @own.fail_if_replaced(@old_copy)
-  @open_output() catch HardLinked(e) { @mark_broken("{e}") }  // No interruption can cause this one.
+
+  // The caller takes a failure after a signal for the interruption, which a hard link never is.
+  @open_output() catch HardLinked(e) { @mark_broken("{e}") }
   @trim_if_over(room_for(list), list)
 }
 
