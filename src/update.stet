@@ -214,6 +214,7 @@ fn supply_block(
   edit newly_kept: Size,
 ) -> Block {
   from constants  // No borrow passes from one edited argument to another.
+  require index < list.blocks.size
 
   // A block really comes from where its piece says, which is how it's counted.
   claim if piece.source is :server {
@@ -236,6 +237,8 @@ fn supply_block(
         any Kept.read returned got { got == result }
       }
   }
+
+  claim if succeeds and piece.source is :server { list.has_block(index, result) }
 
   match piece.source {
     :server => {
